@@ -1,0 +1,142 @@
+// Exact fractions of any size, which are the coordinates of points.
+
+import big { Integer }
+
+// A fraction is in lowest terms, so `==` compares values.
+pub type Fraction { pub readonly numerator: Integer, pub readonly denominator: Integer }
+  claim @denominator.value() > 0
+
+pub Fraction is Shown {
+  fn text(self) -> Text {
+    if @denominator.to_int() == 1 { "{@numerator}" } else { "{@numerator}/{@denominator}" }
+  }
+}
+
+pub fn Fraction.new(numerator: Int, denominator: Int = 1) -> Fraction {
+  require denominator != 0
+  claim result.top() * denominator == numerator * result.bottom()
+
+  Fraction.of_big(Integer.from_int(numerator), Integer.from_int(denominator))
+}
+
+pub fn Fraction.of_big(numerator: Integer, denominator: Integer) -> Fraction {
+  require not denominator.is_zero()
+  claim result.top() * denominator.value() == numerator.value() * result.bottom()
+
+  // The divisor has the denominator's sign, so that the new denominator is positive.
+  common = numerator.magnitude.gcd(denominator.magnitude)
+  divisor = Integer.from_sign_and_magnitude(denominator.negative, common)
+  Fraction {
+    numerator: exact_quotient(numerator, divisor),
+    denominator: exact_quotient(denominator, divisor),
+  }
+}
+
+fn exact_quotient(number: Integer, divisor: Integer) -> Integer {
+  claim result.value() * divisor.value() == number.value() and divisor.value() != 0
+
+  division = number.div_rem_floor(divisor) else panic("a common divisor isn't 0")
+  if not division.remainder.is_zero() { panic("a common divisor leaves no remainder") }
+  take division.quotient
+}
+
+pub fn Fraction.is_less_than(self, other: Fraction) -> Bool {
+  claim result == precedes(self, other)
+
+  @numerator.mul(other.denominator).compare(other.numerator.mul(@denominator)) < 0
+}
+
+// Returns the nearest float, as for drawing, or none if that would be infinite.
+pub fn Fraction.to_float(self) -> F64? { @numerator.divide_to_float(@denominator) }
+
+// The numerator and the denominator as plain numbers, for use in claims.
+pub spec fn Fraction.top(self) -> Int { @numerator.value() }
+pub spec fn Fraction.bottom(self) -> Int { @denominator.value() }
+
+pub spec fn precedes(low: Fraction, high: Fraction) -> Bool {
+  low.top() * high.bottom() < high.top() * low.bottom()
+}
+
+// Returns the fraction with the smallest denominator that's strictly between the bounds, or the
+// whole number nearest to 0 if there are several. A bound that's none is no bound.
+pub fn simplest_between(low: Fraction?, high: Fraction?) -> Fraction {
+  require if low is some(from) and high is some(to) { from.is_less_than(to) }
+  claim if low is some(bound) { precedes(bound, result) }
+  claim if high is some(bound) { precedes(result, bound) }
+
+  zero = Fraction { numerator: Integer.from_int(0), denominator: Integer.from_int(1) }
+  if low is some(bound) and not bound.is_less_than(zero) { return simplest_above(bound, high) }
+  if high is some(bound) and not zero.is_less_than(bound) {
+    return simplest_above(bound.negated(), low.map(other => other.negated())).negated()
+  }
+
+  zero
+}
+
+// Follows the continued fractions of the bounds to the first term where they differ. Each step maps
+// x to 1 / (x - whole), which swaps the bounds and keeps a fraction in lowest terms.
+fn simplest_above(low: Fraction, high: Fraction?) -> Fraction {
+  proved require low.top() >= 0 and if high is some(bound) { precedes(low, bound) }
+  claim precedes(low, result) and result.top() > 0
+  claim if high is some(bound) { precedes(result, bound) }
+  claim terminates
+  decreases low.bottom() + if high is some(bound) { bound.bottom() } else { 0 }
+
+  division = low.numerator.div_rem_floor(low.denominator) else panic("a denominator isn't 0")
+  whole = division.quotient
+  next_whole = Fraction { numerator: whole.add_int(1), denominator: Integer.from_int(1) }
+  bound = high else return next_whole
+  if next_whole.is_less_than(bound) { return next_whole }
+
+  inner_low = bound.inverse_past(whole) else panic("the upper bound is above the lower one")
+
+  // allow(deep-input): each level is a step of Euclid's algorithm, so there are under two per bit.
+  inner = simplest_above(inner_low, low.inverse_past(whole))
+  simplest = Fraction {
+    numerator: whole.mul(inner.numerator).add(inner.denominator),
+    denominator: copy inner.numerator,
+  }
+
+  spec excess = low.top() - whole.value() * low.bottom()
+  prove excess >= 0
+  prove inner.top() * excess < low.bottom() * inner.bottom() by { cases excess == 0 }
+  prove inner_low.top() == bound.bottom()
+    and inner_low.bottom() == bound.top() - whole.value() * bound.bottom()
+  prove precedes(inner_low, inner)
+  prove inner.top() * (bound.top() - whole.value() * bound.bottom())
+    > bound.bottom() * inner.bottom()
+  proof inverting_swaps(low, whole.value(), inner, simplest)
+  proof inverting_swaps(bound, whole.value(), inner, simplest)
+  prove precedes(low, simplest)
+  prove precedes(simplest, bound)
+  simplest
+}
+
+// If outer is whole + 1 / inner, then it's above a bound just when inner is below that bound's
+// image.
+proof fn inverting_swaps(bound: Fraction, whole: Int, inner: Fraction, outer: Fraction) {
+  require outer.top() == whole * inner.top() + inner.bottom(), outer.bottom() == inner.top()
+
+  spec excess = bound.top() - whole * bound.bottom()
+  claim precedes(bound, outer) == (inner.top() * excess < bound.bottom() * inner.bottom())
+  claim precedes(outer, bound) == (inner.top() * excess > bound.bottom() * inner.bottom())
+}
+
+// Returns 1 / (self - whole), or none unless self is the greater.
+fn Fraction.inverse_past(self, whole: Integer) -> Fraction? {
+  spec past = @top() - whole.value() * @bottom()
+  claim if result is some(inverse) {
+    inverse.top() == @bottom() and inverse.bottom() == past
+  } else {
+    past <= 0
+  }
+
+  excess = @numerator.sub(whole.mul(@denominator))
+  if excess.sign() > 0 { Fraction { numerator: @denominator, denominator: excess } } else { none }
+}
+
+fn Fraction.negated(self) -> Fraction {
+  claim result.top() == -@top() and result.bottom() == @bottom()
+
+  Fraction { numerator: @numerator.neg(), denominator: @denominator }
+}
