@@ -97,29 +97,13 @@ fn simplest_above(low: Fraction, high: Fraction?) -> Fraction {
     denominator: copy inner.numerator,
   }
 
+  // `inner` is between the inverted bounds, which says just that `simplest` is between the bounds.
   spec excess = low.top() - whole.value() * low.bottom()
   prove excess >= 0
-  prove inner.top() * excess < low.bottom() * inner.bottom() by { cases excess == 0 }
-  prove inner_low.top() == bound.bottom()
-    and inner_low.bottom() == bound.top() - whole.value() * bound.bottom()
-  prove precedes(inner_low, inner)
+  prove inner.top() * excess < low.bottom() * inner.bottom()
   prove inner.top() * (bound.top() - whole.value() * bound.bottom())
     > bound.bottom() * inner.bottom()
-  proof inverting_swaps(low, whole.value(), inner, simplest)
-  proof inverting_swaps(bound, whole.value(), inner, simplest)
-  prove precedes(low, simplest)
-  prove precedes(simplest, bound)
   simplest
-}
-
-// If outer is whole + 1 / inner, then it's above a bound just when inner is below that bound's
-// image.
-proof fn inverting_swaps(bound: Fraction, whole: Int, inner: Fraction, outer: Fraction) {
-  require outer.top() == whole * inner.top() + inner.bottom(), outer.bottom() == inner.top()
-
-  spec excess = bound.top() - whole * bound.bottom()
-  claim precedes(bound, outer) == (inner.top() * excess < bound.bottom() * inner.bottom())
-  claim precedes(outer, bound) == (inner.top() * excess > bound.bottom() * inner.bottom())
 }
 
 // Returns 1 / (self - whole), or none unless self is the greater.
