@@ -2,6 +2,10 @@
 
 pub module
 
+import ./geometry/equation
 import ./geometry/fraction
 
 pub type Fraction = fraction.Fraction
+pub type Point = equation.Point
+pub type Equation = equation.Equation
+pub type Side = equation.Side

@@ -1,0 +1,155 @@
+// Lines as equations, and exact tests of where a point is.
+
+import big { Integer }
+import ./fraction { Fraction }
+
+pub data Point { x: Fraction, y: Fraction }
+
+pub Point is Shown {
+  fn text(self) -> Text { "({@x}, {@y})" }
+}
+
+// The line a·x + b·y = c.
+pub data Equation { a: Int, b: Int, c: Int } where a != 0 or b != 0
+
+// Whether a·x + b·y is less or greater than c.
+pub type Side = less | greater
+
+// Returns the side that the point is on, or none if it's on the line.
+pub fn Equation.side_of(self, point: Point) -> Side? {
+  claim result == side_by_sign(@excess(point))
+
+  (x, y) = (point.x, point.y)
+  if x.numerator.to_int() is some(x_top)
+      and x.denominator.to_int() is some(x_bottom)
+      and y.numerator.to_int() is some(y_top)
+      and y.denominator.to_int() is some(y_bottom) {
+    return @side_of_scaled(
+      i128(x_top) * y_bottom,
+      i128(y_top) * x_bottom,
+      i128(x_bottom) * y_bottom,
+    )
+  }
+
+  left = point.x.numerator.mul(point.y.denominator)
+    .mul_int(@a)
+    .add(point.y.numerator.mul(point.x.denominator).mul_int(@b))
+  order = left.compare(point.x.denominator.mul(point.y.denominator).mul_int(@c))
+  if order == 0 { none } else if order < 0 { :less } else { :greater }
+}
+
+// Returns the point where two lines cross.
+pub fn Equation.crossing(self, other: Equation) -> Point {
+  require not @is_parallel_to(other)
+  claim @excess(result) == 0 and other.excess(result) == 0
+
+  (x, y, scale) = @scaled_crossing(other)
+  denominator = Integer.from_i128(scale)
+  Point {
+    x: Fraction.of_big(Integer.from_i128(x), denominator),
+    y: Fraction.of_big(Integer.from_i128(y), denominator),
+  }
+}
+
+// Returns the side of the point where two other lines cross, without working out that point.
+pub fn Equation.side_of_crossing(self, first: Equation, second: Equation) -> Side? {
+  require not first.is_parallel_to(second)
+  claim result == side_by_sign(@excess_at_crossing(first, second))
+
+  (x, y, scale) = first.scaled_crossing(second)
+  @side_of_scaled(x, y, scale)
+}
+
+pub fn Equation.is_parallel_to(self, other: Equation) -> Bool {
+  determinant(@a, @b, other.a, other.b) == 0
+}
+
+// By Cramer's rule, the lines cross at (x / scale, y / scale). The scale is positive.
+fn Equation.scaled_crossing(self, other: Equation) -> (i128, i128, i128) {
+  x = determinant(@c, @b, other.c, other.b)
+  y = determinant(@a, @c, other.a, other.c)
+  scale = determinant(@a, @b, other.a, other.b)
+  if scale < 0 { (-x, -y, -scale) } else { (x, y, scale) }
+}
+
+// This only just fits for the most extreme Ints.
+fn determinant(a: Int, b: Int, c: Int, d: Int) -> i128 {
+  claim never panics
+
+  i128(a) * d - i128(b) * c
+}
+
+// An i128 is three digits in this base, which is small enough that a digit times an Int leaves room
+// for sums.
+const base: i128 = 1 << 43
+
+// Returns the side of (x / scale, y / scale), for a positive scale. The products take up to 191
+// bits, so they're added a digit at a time, which is exact and allocates nothing.
+fn Equation.side_of_scaled(self, x: i128, y: i128, scale: i128) -> Side? {
+  claim result == side_by_sign(@a * x + @b * y - @c * scale)
+  claim never panics
+
+  (x_high, x_middle, x_low) = digits(x)
+  (y_high, y_middle, y_low) = digits(y)
+  (scale_high, scale_middle, scale_low) = digits(scale)
+  low = i128(@a) * x_low + i128(@b) * y_low - i128(@c) * scale_low
+  middle = i128(@a) * x_middle + i128(@b) * y_middle - i128(@c) * scale_middle + (low >> 43)
+  high = i128(@a) * x_high + i128(@b) * y_high - i128(@c) * scale_high + (middle >> 43)
+  if high < 0 { return :less }
+  if high == 0 and last_digit(middle) == 0 and last_digit(low) == 0 { none } else { :greater }
+}
+
+// Only the first digit can be negative.
+fn digits(number: i128) -> (Int, Int, Int) {
+  claim number == (result.0 * base + result.1) * base + result.2
+
+  upper = number >> 43
+  (Int(upper >> 43), last_digit(upper), last_digit(number))
+}
+
+fn last_digit(number: i128) -> Int { Int(number & (base - 1)) }
+
+// a·x + b·y - c at the point, times its denominators, which are positive.
+pub spec fn Equation.excess(self, point: Point) -> Int {
+  @a * point.x.top() * point.y.bottom()
+    + @b * point.y.top() * point.x.bottom()
+    - @c * point.x.bottom() * point.y.bottom()
+}
+
+// The same at the point where two lines cross, times another positive number.
+pub spec fn Equation.excess_at_crossing(self, first: Equation, second: Equation) -> Int {
+  scale = first.a * second.b - first.b * second.a
+  scaled = @a * (first.c * second.b - first.b * second.c)
+    + @b * (first.a * second.c - first.c * second.a)
+    - @c * scale
+  if scale < 0 { -scaled } else { scaled }
+}
+
+pub spec fn side_by_sign(excess: Int) -> Side? {
+  if excess < 0 { :less } else if excess > 0 { :greater } else { none }
+}
+
+// The shortcut gives the true side of whatever point is on both lines.
+pub proof fn crossing_has_its_side(
+  line: Equation,
+  first: Equation,
+  second: Equation,
+  point: Point,
+) {
+  require not first.is_parallel_to(second), first.excess(point) == 0, second.excess(point) == 0
+  claim line.side_of_crossing(first, second) == side_by_sign(line.excess(point))
+
+  spec x = first.c * second.b - first.b * second.c
+  spec y = first.a * second.c - first.c * second.a
+  spec scale = first.a * second.b - first.b * second.a
+  spec bottoms = point.x.bottom() * point.y.bottom()
+  prove bottoms > 0
+  prove line.excess(point) * scale == (line.a * x + line.b * y - line.c * scale) * bottoms
+  prove scale != 0
+  same_sign(line.excess(point), scale, line.a * x + line.b * y - line.c * scale, bottoms)
+}
+
+proof fn same_sign(excess: Int, scale: Int, scaled: Int, bottoms: Int) {
+  require excess * scale == scaled * bottoms, scale != 0, bottoms > 0
+  claim side_by_sign(excess) == side_by_sign(if scale < 0 { -scaled } else { scaled })
+}
