@@ -52,7 +52,7 @@ pub fn Equation.crossing(self, other: Equation) -> Point {
 }
 
 // Returns the side of the point where two other lines cross, without working out that point.
-pub fn Equation.side_of_crossing(self, first: Equation, second: Equation) -> Side? {
+internal fn Equation.side_of_crossing(self, first: Equation, second: Equation) -> Side? {
   require not first.is_parallel_to(second)
   claim result == side_by_sign(@excess_at_crossing(first, second))
 
@@ -62,6 +62,47 @@ pub fn Equation.side_of_crossing(self, first: Equation, second: Equation) -> Sid
 
 pub fn Equation.is_parallel_to(self, other: Equation) -> Bool {
   determinant(@a, @b, other.a, other.b) == 0
+}
+
+// Where something is in relation to a line, whichever way its equation is written. Every line runs
+// from left to right, and a vertical one runs upward, so what's on its left counts as above it.
+internal type Position = below | on | above
+
+internal fn Equation.position(self, side: Side?) -> Position {
+  known = side else return :on
+  if (known == :greater) == @is_greater_above() { :above } else { :below }
+}
+
+fn Equation.is_greater_above(self) -> Bool {
+  if @b != 0 { @b > 0 } else { @a < 0 }
+}
+
+// Returns where the other line is, to the left of any crossing.
+internal fn Equation.position_far_left(self, other: Equation) -> Position {
+  // Two lines are only taken for one if their equations are multiples of each other.
+  claim (result == :on) == is_same_line(self, other)
+
+  if @is_parallel_to(other) { return @position_of_parallel(other) }
+  if other.is_steeper_than(self) { :below } else { :above }
+}
+
+internal fn Equation.position_far_right(self, other: Equation) -> Position {
+  if @is_parallel_to(other) { return @position_of_parallel(other) }
+  if other.is_steeper_than(self) { :above } else { :below }
+}
+
+// Tests the point where the other line crosses an axis.
+fn Equation.position_of_parallel(self, other: Equation) -> Position {
+  (mine, theirs) = if other.b != 0 { (@b, other.b) } else { (@a, other.a) }
+  excess = determinant(mine, @c, theirs, other.c)
+  if excess == 0 { return :on }
+  @position(if (excess > 0) == (theirs > 0) { :greater } else { :less })
+}
+
+// Whether this line has the greater slope. A vertical line has the greatest.
+internal fn Equation.is_steeper_than(self, other: Equation) -> Bool {
+  turn = determinant(other.a, other.b, @a, @b)
+  if @is_greater_above() == other.is_greater_above() { turn > 0 } else { turn < 0 }
 }
 
 // By Cramer's rule, the lines cross at (x / scale, y / scale). The scale is positive.
@@ -123,6 +164,12 @@ pub spec fn Equation.excess_at_crossing(self, first: Equation, second: Equation)
     + @b * (first.a * second.c - first.c * second.a)
     - @c * scale
   if scale < 0 { -scaled } else { scaled }
+}
+
+pub spec fn is_same_line(one: Equation, other: Equation) -> Bool {
+  one.a * other.b == one.b * other.a
+    and one.a * other.c == one.c * other.a
+    and one.b * other.c == one.c * other.b
 }
 
 pub spec fn side_by_sign(excess: Int) -> Side? {

@@ -1,0 +1,188 @@
+// The vertices, edges and cells that a set of lines makes, and how a new line is threaded through
+// them.
+//
+// Nothing here holds a coordinate. A vertex is known by two of its lines, and an edge that runs off
+// to infinity has no vertex at that end, so there's no bounding box. A new line only visits the
+// cells that it touches, which have O(n) edges in all.
+
+import ./equation { Equation, Position }
+
+pub type LineId = index of Mesh.lines
+pub type VertexId = index of Mesh.vertices
+pub type EdgeId = index of Mesh.edges
+pub type CellId = index of Mesh.cells
+
+// When an edge is split, its left part keeps the id. So `first_edge` and `leaving` never go stale.
+pub data Line { equation: Equation, first_edge: EdgeId }
+pub data Vertex { first: LineId, second: LineId, leaving: EdgeId }
+
+// A piece of a line, from left to right, with the cells on either side. An end that's none is at
+// infinity. A vertical edge runs upward, and the cell on its left is the one `above`.
+pub data Edge { line: LineId, start: VertexId?, end: VertexId?, above: CellId, below: CellId }
+
+// An edge as one of its two cells has it, directed so that the cell is on the left.
+pub data Half { edge: EdgeId, is_forward: Bool }
+
+// The boundary runs counterclockwise, and may begin anywhere. A half that leaves for infinity is
+// followed by the one that comes back.
+pub data Cell { boundary: List<Half> }
+
+pub type Mesh {
+  pub readonly lines: List<Line> = [],
+  pub readonly vertices: List<Vertex> = [],
+  pub readonly edges: List<Edge> = [],
+  pub readonly cells: List<Cell> = [Cell { boundary: [] }],
+
+  // The lines from bottom to top, as they lie to the left of every vertex.
+  pub readonly far_left: List<LineId> = [],
+}
+
+pub fn Mesh.new() -> Mesh { Mesh {} }
+
+// Adds a line unless it's already there, and returns its id either way.
+pub fn Mesh.add(edit self, equation: Equation) -> LineId {
+  rank = @far_left.partition_point(id => equation.position_far_left(id.equation) == :below)
+  if @far_left.get(rank) is some(id) and equation.position_far_left(id.equation) == :on {
+    return id
+  }
+
+  line = @thread(equation, @first_entry(rank))
+  @far_left.insert(rank, line)
+  line
+}
+
+// Where a new line comes into a cell: at the tail of the half that has this place in its boundary.
+type Entry { cell: CellId, at: Size }
+
+// Where it goes out: after this many halves of the boundary, at a vertex or else at infinity.
+type Exit { halves_below: Size, vertex: VertexId? }
+
+// Returns the entry of a line that has `rank` lines below it on the far left.
+fn Mesh.first_entry(self, rank: Size) -> Entry {
+  if rank > 0 {
+    return @entry_at(Half { edge: @far_left[rank - 1].first_edge, is_forward: true })
+  }
+
+  lowest = @far_left.first() else return Entry { cell: CellId(0), at: 0 }
+  ceiling = @entry_at(Half { edge: lowest.first_edge, is_forward: false })
+  Entry { ..ceiling, at: ceiling.at + 1 }
+}
+
+// Follows a new line from left to right, and splits each cell that it passes through.
+fn Mesh.thread(edit self, equation: Equation, first_entry: Entry) -> LineId {
+  line = LineId(@lines.size)
+  var entry = first_entry, start: VertexId? = none
+
+  // allow(may-not-terminate): each pass moves right to another vertex on the new line.
+  loop {
+    cell = entry.cell
+    @cells[cell].boundary.rotate_left(entry.at)
+    exit = @make_exit(cell, line, equation)
+    if exit.vertex is not none {
+      entry = @next_entry(cell.boundary[exit.halves_below - 1], equation)
+    }
+
+    edge = @split_cell(cell, line, start, exit)
+    if start is none { @lines.push(Line { equation, first_edge: edge }) }
+    if exit.vertex is none { return line }
+    start = exit.vertex
+  }
+}
+
+// The cell's boundary begins at the entry, so it runs below the line until the exit. If that's in
+// the middle of an edge, the edge is split.
+fn Mesh.make_exit(edit self, cell: CellId, line: LineId, equation: Equation) -> Exit {
+  for at in 0..cell.boundary.size {
+    half = cell.boundary[at]
+    if @tail(half) is none and @heading(half.twin(), equation) == :above {
+      return Exit { halves_below: at, vertex: none }
+    }
+
+    match @position_of_head(half, equation) {
+      :below => {}
+      :on => return Exit { halves_below: at + 1, vertex: @head(half) }
+      :above => return Exit { halves_below: at + 1, vertex: @split_edge(half.edge, line) }
+    }
+  }
+
+  Exit { halves_below: cell.boundary.size, vertex: none }
+}
+
+// Given a half that arrives at a vertex from below the line, turns around the vertex to the cell
+// where the line goes on.
+fn Mesh.next_entry(self, arriving: Half, equation: Equation) -> Entry {
+  var leaving = arriving.twin()
+
+  // allow(may-not-terminate): each line through the vertex has an edge above the new line.
+  loop {
+    next = @next_around(leaving)
+    if @heading(next, equation) == :above { return @entry_at(leaving) }
+    leaving = next
+  }
+}
+
+// Cuts an edge where a line crosses it, and returns the new vertex.
+fn Mesh.split_edge(edit self, left: EdgeId, crossing: LineId) -> VertexId {
+  (vertex, right) = (VertexId(@vertices.size), EdgeId(@edges.size))
+  whole = @edges[left]
+  @vertices.push(Vertex { first: whole.line, second: crossing, leaving: right })
+  @edges.push(Edge { ..whole, start: vertex })
+  @edges[left].end = vertex
+
+  above = @entry_at(Half { edge: left, is_forward: true })
+  @cells[above.cell].boundary.insert(above.at + 1, Half { edge: right, is_forward: true })
+  below = @entry_at(Half { edge: left, is_forward: false })
+  @cells[below.cell].boundary.insert(below.at, Half { edge: right, is_forward: false })
+  vertex
+}
+
+// Cuts a cell along a new edge, and returns that edge. The part below keeps the cell's id.
+fn Mesh.split_cell(edit self, below: CellId, line: LineId, start: VertexId?, exit: Exit) -> EdgeId {
+  (edge, above) = (EdgeId(@edges.size), CellId(@cells.size))
+  @edges.push(Edge { line, start, end: exit.vertex, above, below })
+
+  var boundary = @cells[below].boundary.split_off(exit.halves_below)
+  for half in boundary {
+    if half.is_forward { @edges[half.edge].above = above } else { @edges[half.edge].below = above }
+  }
+
+  boundary.push(Half { edge, is_forward: true })
+  @cells.push(Cell { boundary })
+  @cells[below].boundary.push(Half { edge, is_forward: false })
+  edge
+}
+
+fn Mesh.position_of_head(self, half: Half, equation: Equation) -> Position {
+  vertex = @head(half) else return @heading(half, equation)
+  equation.position(equation.side_of_crossing(vertex.first.equation, vertex.second.equation))
+}
+
+// Returns where a half would end up if it went on forever.
+fn Mesh.heading(self, half: Half, equation: Equation) -> Position {
+  own = half.edge.line.equation
+  if half.is_forward { equation.position_far_right(own) } else { equation.position_far_left(own) }
+}
+
+// Returns the next half that leaves the same vertex, counterclockwise.
+fn Mesh.next_around(self, leaving: Half) -> Half {
+  entry = @entry_at(leaving)
+  boundary = entry.cell.boundary
+  boundary[if entry.at == 0 { boundary.size - 1 } else { entry.at - 1 }].twin()
+}
+
+fn Mesh.entry_at(self, half: Half) -> Entry {
+  cell = @cell_of(half)
+  Entry { cell, at: cell.boundary.find(half) else panic("a half is in its cell's boundary") }
+}
+
+pub fn Mesh.cell_of(self, half: Half) -> CellId {
+  if half.is_forward { half.edge.above } else { half.edge.below }
+}
+
+pub fn Mesh.head(self, half: Half) -> VertexId? {
+  if half.is_forward { half.edge.end } else { half.edge.start }
+}
+
+pub fn Mesh.tail(self, half: Half) -> VertexId? { @head(half.twin()) }
+
+pub fn Half.twin(self) -> Half { Half { edge: @edge, is_forward: not @is_forward } }
