@@ -1,0 +1,37 @@
+import cells { Arrangement, Equation }
+import ./helpers { SmallRows, arrange, lines_of }
+
+test "identical lines merge, and keep their labels and equations" {
+  var plane = Arrangement()
+  cost = plane.add("cost", 2, 3, 12)
+  plane.add("parallel", 2, 3, 13)
+  expect plane.add("doubled", 4, 6, 24) == cost and plane.add("negated", -2, -3, -12) == cost
+  expect plane.lines().map(line => line.labels) == [["cost", "doubled", "negated"], ["parallel"]]
+  expect plane.rules.get("negated")?.equation == Equation { a: -2, b: -3, c: -12 }
+  expect plane.cell_count() == 3
+}
+
+test "lines merge even if one can't be negated in an Int" {
+  least = Int.min_value()
+  expect arrange([(least, least, least), (1, 1, 1), (least, 0, 0), (1, 0, 0)]).line_count() == 2
+}
+
+test "a refused line changes nothing" {
+  var plane = Arrangement()
+  plane.add("cost", 2, 3, 12)
+  expect plane.add("flat", 0, 0, each(0, 1)) fails :not_a_line("flat")
+  expect plane.add("cost", 1, 0, 0) fails :label_in_use("cost")
+  expect plane.rules.keys() == ["cost"] and plane.cell_count() == 2
+}
+
+test "labels share a line just when their equations are multiples" (drawn: SmallRows) {
+  rows = lines_of(drawn)
+  plane = arrange(rows)
+  expect plane.lines().sum(line => line.labels.size) == rows.size
+  for number, (a, b, c) in rows {
+    labels = plane.line(try plane.rules.get("{number}")?.line).labels
+    for other, (d, e, f) in rows {
+      expect labels.has("{other}") == (a * e == b * d and a * f == c * d and b * f == c * e)
+    }
+  }
+}
