@@ -8,6 +8,7 @@ pub module
 import ./geometry/equation
 import ./geometry/fraction
 import ./geometry/mesh { Mesh }
+import ./geometry/sample { sample_point }
 
 pub type Fraction = fraction.Fraction
 pub type Point = equation.Point
@@ -25,6 +26,19 @@ pub data Rule { equation: Equation, line: LineId }
 
 // A distinct line, with the equation of its first label.
 pub data Line { id: LineId, equation: Equation, labels: List<Text> }
+
+// An open, convex region that no line passes through.
+pub data Cell {
+  id: CellId,
+  sample: Point,
+
+  // The cell's side of each rule, in the order in which they were added.
+  sides: List<Side>,
+
+  // These run counterclockwise. If the cell is unbounded, the first comes in from infinity.
+  edges: List<EdgeId>,
+  is_bounded: Bool,
+}
 
 pub type Arrangement {
   // The rules by label, in the order in which they were added.
@@ -84,4 +98,57 @@ pub fn Arrangement.line(self, id: LineId) -> Line {
 
 pub fn Arrangement.lines(self) -> List<Line> {
   List.filled_by(@line_count(), number => @line(LineId(number)))
+}
+
+pub fn Arrangement.cell(self, id: CellId) -> Cell {
+  claim result.id == id and @is_pattern_of(result.sides, result.sample)
+
+  var boundary = copy @mesh.cells[id].boundary
+  from_infinity = boundary.find_where(half => @mesh.tail(half) is none)
+  if from_infinity is some(at) { boundary.rotate_left(at) }
+
+  sample = @sample(id)
+  Cell {
+    id,
+    sample,
+    sides: @sides_at(sample) else panic("a cell's sample point isn't on a line"),
+    edges: boundary.map(half => half.edge),
+    is_bounded: from_infinity is none and not boundary.is_empty(),
+  }
+}
+
+// n lines make up to about n²/2 cells, each with n sides. If that's too much to hold at once, ask
+// for one cell at a time.
+pub fn Arrangement.cells(self) -> List<Cell> {
+  claim result.size == @cell_count()
+  claim every cell in result { @is_pattern_of(cell.sides, cell.sample) }
+
+  List.filled_by(@cell_count(), number => @cell(CellId(number)))
+}
+
+// Returns the simplest point in a cell, without working out its sides.
+pub fn Arrangement.sample(self, id: CellId) -> Point { sample_point(@mesh, id) }
+
+// Returns a point's side of each rule, or none if it's on a line.
+pub fn Arrangement.sides_at(self, point: Point) -> List<Side>? {
+  claim if result is some(sides) {
+    @is_pattern_of(sides, point)
+  } else {
+    @rules.values().any(rule => rule.equation.excess(point) == 0)
+  }
+
+  var sides = List<Side>()
+  for _, rule in @rules { sides.push(try rule.equation.side_of(point)) }
+  sides
+}
+
+// Whether the point is strictly on the given side of each rule, in exact arithmetic.
+pub spec fn Arrangement.is_pattern_of(self, sides: [Side], point: Point) -> Bool {
+  sides.size == @rules.size and every at, rule in @rules.values() {
+    if sides[at] == :less {
+      rule.equation.excess(point) < 0
+    } else {
+      rule.equation.excess(point) > 0
+    }
+  }
 }

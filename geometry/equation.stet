@@ -64,6 +64,17 @@ pub fn Equation.is_parallel_to(self, other: Equation) -> Bool {
   determinant(@a, @b, other.a, other.b) == 0
 }
 
+pub fn Equation.is_vertical(self) -> Bool { @b == 0 }
+
+// Returns the line's y at this x, or none if it's vertical.
+pub fn Equation.height_at(self, x: Fraction) -> Fraction? {
+  claim if result is some(y) { @excess(Point { x, y }) == 0 } else { @b == 0 }
+
+  if @is_vertical() { return none }
+  rest = x.denominator.mul_int(@c).sub(x.numerator.mul_int(@a))
+  Fraction.of_big(rest, x.denominator.mul_int(@b))
+}
+
 // Where something is in relation to a line, whichever way its equation is written. Every line runs
 // from left to right, and a vertical one runs upward, so what's on its left counts as above it.
 internal type Position = below | on | above

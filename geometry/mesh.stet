@@ -5,7 +5,7 @@
 // to infinity has no vertex at that end, so there's no bounding box. A new line only visits the
 // cells that it touches, which have O(n) edges in all.
 
-import ./equation { Equation, Position }
+import ./equation { Equation, Point, Position }
 
 pub type LineId = index of Mesh.lines
 pub type VertexId = index of Mesh.vertices
@@ -159,7 +159,7 @@ fn Mesh.position_of_head(self, half: Half, equation: Equation) -> Position {
 
 // Returns where a half would end up if it went on forever.
 fn Mesh.heading(self, half: Half, equation: Equation) -> Position {
-  own = half.edge.line.equation
+  own = @equation_of(half.edge)
   if half.is_forward { equation.position_far_right(own) } else { equation.position_far_left(own) }
 }
 
@@ -174,6 +174,12 @@ fn Mesh.entry_at(self, half: Half) -> Entry {
   cell = @cell_of(half)
   Entry { cell, at: cell.boundary.find(half) else panic("a half is in its cell's boundary") }
 }
+
+pub fn Mesh.point(self, vertex: VertexId) -> Point {
+  vertex.first.equation.crossing(vertex.second.equation)
+}
+
+pub fn Mesh.equation_of(self, edge: EdgeId) -> Equation { edge.line.equation }
 
 pub fn Mesh.cell_of(self, half: Half) -> CellId {
   if half.is_forward { half.edge.above } else { half.edge.below }

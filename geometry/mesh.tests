@@ -35,7 +35,7 @@ test "each boundary is a closed walk that turns left" (lines: List<(Small, Small
       expect mesh.cell_of(half) == id and mesh.head(half) == mesh.tail(next)
       if mesh.head(half) is none { continue }
 
-      equation = mesh.lines[mesh.edges[half.edge].line].equation
+      equation = mesh.equation_of(half.edge)
       expect mesh.position_of_head(next, equation) == if half.is_forward { :above } else { :below }
     }
   }
