@@ -27,6 +27,27 @@ pub data Rule { equation: Equation, line: LineId }
 // A distinct line, with the equation of its first label.
 pub data Line { id: LineId, equation: Equation, labels: List<Text> }
 
+// A point where two or more lines cross.
+pub data Vertex {
+  id: VertexId,
+  point: Point,
+
+  // The lines are in order of slope, and the edges run counterclockwise.
+  lines: List<LineId>,
+  edges: List<EdgeId>,
+}
+
+// A piece of a line, from left to right, with the cells on either side. An end that's none is at
+// infinity. A vertical edge runs upward, and the cell on its left is the one `above`.
+pub data Edge {
+  id: EdgeId,
+  line: LineId,
+  start: VertexId?,
+  end: VertexId?,
+  above: CellId,
+  below: CellId,
+}
+
 // An open, convex region that no line passes through.
 pub data Cell {
   id: CellId,
@@ -98,6 +119,29 @@ pub fn Arrangement.line(self, id: LineId) -> Line {
 
 pub fn Arrangement.lines(self) -> List<Line> {
   List.filled_by(@line_count(), number => @line(LineId(number)))
+}
+
+pub fn Arrangement.vertex(self, id: VertexId) -> Vertex {
+  fan = @mesh.fan(id)
+  Vertex {
+    id,
+    point: @mesh.point(id),
+    lines: fan.filter(half => half.is_forward).map(half => @mesh.edges[half.edge].line),
+    edges: fan.map(half => half.edge),
+  }
+}
+
+pub fn Arrangement.vertices(self) -> List<Vertex> {
+  List.filled_by(@vertex_count(), number => @vertex(VertexId(number)))
+}
+
+pub fn Arrangement.edge(self, id: EdgeId) -> Edge {
+  mesh.Edge { line, start, end, above, below } = @mesh.edges[id]
+  Edge { id, line, start, end, above, below }
+}
+
+pub fn Arrangement.edges(self) -> List<Edge> {
+  List.filled_by(@edge_count(), number => @edge(EdgeId(number)))
 }
 
 pub fn Arrangement.cell(self, id: CellId) -> Cell {

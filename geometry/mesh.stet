@@ -163,6 +163,24 @@ fn Mesh.heading(self, half: Half, equation: Equation) -> Position {
   if half.is_forward { equation.position_far_right(own) } else { equation.position_far_left(own) }
 }
 
+// Returns the halves that leave a vertex, counterclockwise. The forward ones come first, from the
+// lowest to the highest.
+pub fn Mesh.fan(self, vertex: VertexId) -> List<Half> {
+  var fan: List<Half> = [Half { edge: vertex.leaving, is_forward: true }]
+
+  // allow(may-not-terminate): the halves around a vertex form a ring.
+  loop {
+    next = @next_around(fan[fan.size - 1])
+    if next == fan[0] { break }
+    fan.push(next)
+  }
+
+  // Each line has one half in each direction, so the forward ones are a run of half the ring.
+  backward = fan.find_where(half => not half.is_forward) else panic("a line goes both ways")
+  fan.rotate_left(backward + fan.size / 2)
+  fan
+}
+
 // Returns the next half that leaves the same vertex, counterclockwise.
 fn Mesh.next_around(self, leaving: Half) -> Half {
   entry = @entry_at(leaving)

@@ -1,0 +1,88 @@
+import cells { Arrangement, Edge, Point }
+import ./helpers { SmallRows, arrange, lines_of }
+
+test "lines through one point make one vertex" {
+  plane = arrange([(3, 0, 1), (1, 1, 1), (0, 3, 2), (2, -1, 0), (4, -2, 0)])
+  [vertex] = plane.vertices() else panic("there should be one vertex")
+  expect "{vertex.point}" == "(1/3, 2/3)" and vertex.edges.size == 8
+  expect vertex.lines.map(id => plane.line(id).labels.join("=")) == ["1", "2", "3=4", "0"]
+}
+
+test "a vertical edge has its left cell above it" {
+  plane = arrange([(each(1, -1), 0, 0)])
+  [edge] = plane.edges() else panic("there should be one edge")
+  expect edge.start is none and edge.end is none
+  expect "{plane.sample(edge.above)} {plane.sample(edge.below)}" == "(-1, 0) (1, 0)"
+}
+
+test "each crossing is one vertex, which has all the lines through it" (drawn: SmallRows) {
+  plane = arrange(lines_of(drawn))
+  (lines, vertices) = (plane.lines(), plane.vertices())
+  var crossings = Set<Point>()
+  for one in lines {
+    for other in lines {
+      if one.equation.is_parallel_to(other.equation) { continue }
+      crossings.add(one.equation.crossing(other.equation))
+    }
+  }
+
+  expect vertices.size == crossings.size and Set.of(vertices.map(each => each.point)) == crossings
+  for vertex in vertices {
+    through = lines.filter(line => line.equation.side_of(vertex.point) is none)
+    expect vertex.lines.sorted() == through.map(line => line.id)
+
+    touching = plane.edges().filter(edge => edge.start == vertex.id or edge.end == vertex.id)
+    expect vertex.edges.sorted() == touching.map(edge => edge.id)
+  }
+}
+
+fn comes_before(one: Point, other: Point) -> Bool {
+  if one.x == other.x { one.y.is_less_than(other.y) } else { one.x.is_less_than(other.x) }
+}
+
+test "a line's edges run from left to right through its vertices" (drawn: SmallRows) {
+  plane = arrange(lines_of(drawn))
+  for line in plane.lines() {
+    var stops = plane.vertices().filter(vertex => vertex.lines.has(line.id))
+    stops.sort_with((one, other) => comes_before(one.point, other.point))
+    edges = plane.edges().filter(edge => edge.line == line.id)
+    expect edges.size == stops.size + 1
+    for at in 0..=stops.size {
+      expect edges.any(
+        edge => edge.start == stops.get(at - 1)?.id and edge.end == stops.get(at)?.id
+      )
+    }
+  }
+}
+
+test "an edge has the cells that have it, above and below its line" (drawn: SmallRows) {
+  plane = arrange(lines_of(drawn))
+  all_cells = plane.cells()
+  for edge in plane.edges() {
+    owners = all_cells.filter(cell => cell.edges.has(edge.id)).map(cell => cell.id)
+    expect owners == [edge.above, edge.below].sorted()
+
+    (above, below) = (plane.sample(edge.above), plane.sample(edge.below))
+    equation = plane.line(edge.line).equation
+    if equation.is_vertical() {
+      expect above.x.is_less_than(below.x)
+    } else {
+      expect (try equation.height_at(above.x)).is_less_than(above.y)
+      expect below.y.is_less_than(try equation.height_at(below.x))
+    }
+  }
+}
+
+test "an unbounded cell's edges begin and end at infinity" (drawn: SmallRows) {
+  plane = arrange(lines_of(drawn))
+  for cell in plane.cells() {
+    edges = cell.edges.map(id => plane.edge(id))
+    if cell.is_bounded {
+      expect edges.size >= 3 and not edges.any(is_unbounded)
+    } else {
+      expect edges.first_items(1).all(is_unbounded) and edges.last_items(1).all(is_unbounded)
+    }
+  }
+}
+
+fn is_unbounded(edge: Edge) -> Bool { edge.start is none or edge.end is none }
