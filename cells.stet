@@ -7,8 +7,9 @@ pub module
 
 import ./geometry/equation
 import ./geometry/fraction
-import ./geometry/mesh { Mesh }
+import ./geometry/mesh { Half, Mesh }
 import ./geometry/sample { sample_point }
+import ./geometry/walk
 
 pub type Fraction = fraction.Fraction
 pub type Point = equation.Point
@@ -19,6 +20,7 @@ pub type LineId = mesh.LineId
 pub type VertexId = mesh.VertexId
 pub type EdgeId = mesh.EdgeId
 pub type CellId = mesh.CellId
+pub type Place = walk.Place
 
 // What was added under a label. Rules on one line each keep the equation that they were given, so
 // they can disagree about which side is `less`.
@@ -60,6 +62,9 @@ pub data Cell {
   edges: List<EdgeId>,
   is_bounded: Bool,
 }
+
+// A move across one edge, into `cell`.
+pub data Step { edge: EdgeId, line: LineId, cell: CellId }
 
 pub type Arrangement {
   // The rules by label, in the order in which they were added.
@@ -147,17 +152,14 @@ pub fn Arrangement.edges(self) -> List<Edge> {
 pub fn Arrangement.cell(self, id: CellId) -> Cell {
   claim result.id == id and @is_pattern_of(result.sides, result.sample)
 
-  var boundary = copy @mesh.cells[id].boundary
-  from_infinity = boundary.find_where(half => @mesh.tail(half) is none)
-  if from_infinity is some(at) { boundary.rotate_left(at) }
-
+  boundary = @mesh.boundary(id)
   sample = @sample(id)
   Cell {
     id,
     sample,
     sides: @sides_at(sample) else panic("a cell's sample point isn't on a line"),
     edges: boundary.map(half => half.edge),
-    is_bounded: from_infinity is none and not boundary.is_empty(),
+    is_bounded: boundary.first() is some(half) and @mesh.tail(half) is not none,
   }
 }
 
@@ -184,6 +186,24 @@ pub fn Arrangement.sides_at(self, point: Point) -> List<Side>? {
   var sides = List<Side>()
   for _, rule in @rules { sides.push(try rule.equation.side_of(point)) }
   sides
+}
+
+// Returns the cell, edge or vertex that a point is in.
+pub fn Arrangement.locate(self, point: Point) -> Place { walk.locate(@mesh, point) }
+
+// Returns a step across each of a cell's edges, in the order of its `edges`.
+pub fn Arrangement.neighbors(self, id: CellId) -> List<Step> {
+  @mesh.boundary(id).map(half => @step_across(half))
+}
+
+// Returns a shortest way from one cell to another. It crosses each line between them once, and no
+// other.
+pub fn Arrangement.path(self, start: CellId, goal: CellId) -> List<Step> {
+  walk.walk_toward(@mesh, start, @sample(goal)).map(half => @step_across(half))
+}
+
+fn Arrangement.step_across(self, half: Half) -> Step {
+  Step { edge: half.edge, line: @mesh.edges[half.edge].line, cell: @mesh.cell_of(half.twin()) }
 }
 
 // Whether the point is strictly on the given side of each rule, in exact arithmetic.

@@ -193,6 +193,13 @@ fn Mesh.entry_at(self, half: Half) -> Entry {
   Entry { cell, at: cell.boundary.find(half) else panic("a half is in its cell's boundary") }
 }
 
+// Returns a cell's boundary, beginning with a half that comes in from infinity if there is one.
+pub fn Mesh.boundary(self, cell: CellId) -> List<Half> {
+  var halves = copy cell.boundary
+  if halves.find_where(half => @tail(half) is none) is some(at) { halves.rotate_left(at) }
+  halves
+}
+
 pub fn Mesh.point(self, vertex: VertexId) -> Point {
   vertex.first.equation.crossing(vertex.second.equation)
 }

@@ -1,0 +1,70 @@
+import cells { Arrangement, CellId, Fraction, LineId, Point }
+import ./helpers { Small, SmallRows, arrange, lines_of }
+
+// Returns the lines that two cells are on different sides of.
+fn lines_between(plane: Arrangement, one: CellId, other: CellId) -> Set<LineId> {
+  (sides, other_sides) = (plane.cell(one).sides, plane.cell(other).sides)
+  var lines = Set<LineId>()
+  for at, rule in plane.rules.values() {
+    if sides[at] != other_sides[at] { lines.add(rule.line) }
+  }
+
+  lines
+}
+
+test "cells that only share a vertex aren't neighbors" {
+  plane = arrange([(1, 0, 0), (0, 1, 0)])
+  :cell(start) = plane.locate(Point { x: Fraction(5), y: Fraction(5) }) else panic("not a cell")
+  reached = plane.neighbors(start).map(step => "{plane.sample(step.cell)}")
+  expect reached == ["(-1, 1)", "(1, -1)"]
+}
+
+test "a cell's neighbors are the cells that are one line away" (drawn: SmallRows, pick: u16) {
+  plane = arrange(lines_of(drawn))
+  cell = plane.cell(CellId(Int(pick) % plane.cell_count()))
+  steps = plane.neighbors(cell.id)
+  expect steps.map(step => step.edge) == cell.edges
+  for step in steps {
+    expect lines_between(plane, cell.id, step.cell) == Set.of([step.line])
+  }
+
+  near = plane.cells().filter(other => lines_between(plane, cell.id, other.id).size == 1)
+  expect steps.map(step => step.cell).sorted() == near.map(other => other.id)
+}
+
+test "a path crosses just the lines between its ends" (drawn: SmallRows, one: u16, other: u16) {
+  plane = arrange(lines_of(drawn))
+  (start, goal) = (CellId(Int(one) % plane.cell_count()), CellId(Int(other) % plane.cell_count()))
+  steps = plane.path(start, goal)
+  expect steps.map(step => step.line).sorted() == lines_between(plane, start, goal).keys().sorted()
+
+  var cell = start
+  for step in steps {
+    expect plane.neighbors(cell).has(step)
+    cell = step.cell
+  }
+
+  expect cell == goal
+}
+
+test "each sample and each vertex is found where it is" (drawn: SmallRows) {
+  plane = arrange(lines_of(drawn))
+  for cell in plane.cells() { expect plane.locate(cell.sample) == :cell(cell.id) }
+  for vertex in plane.vertices() { expect plane.locate(vertex.point) == :vertex(vertex.id) }
+}
+
+test "any point is found in a place that has its sides" (drawn: SmallRows, x: Small, y: Small) {
+  plane = arrange(lines_of(drawn))
+  point = Point { x: Fraction(x, 2), y: Fraction(y, 2) }
+  match plane.locate(point) {
+    :cell(id) => expect plane.sides_at(point) == plane.cell(id).sides
+    :vertex(id) => expect plane.vertex(id).point == point
+    :edge(id) => {
+      edge = plane.edge(id)
+      for line in plane.lines() {
+        beside = line.equation.side_of(plane.sample(edge.above))
+        expect line.equation.side_of(point) == if line.id == edge.line { none } else { beside }
+      }
+    }
+  }
+}
