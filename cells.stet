@@ -84,6 +84,12 @@ pub AddError is Shown {
   }
 }
 
+pub data UnknownLabel { label: Text }
+
+pub UnknownLabel is Shown {
+  fn text(self) -> Text { "there's no line labeled \"{@label}\"" }
+}
+
 // Returns the whole plane, as one cell.
 pub fn Arrangement.new() -> Arrangement {
   Arrangement { rules: Map(), labels_by_line: [], mesh: Mesh() }
@@ -174,6 +180,24 @@ pub fn Arrangement.cells(self) -> List<Cell> {
 
 // Returns the simplest point in a cell, without working out its sides.
 pub fn Arrangement.sample(self, id: CellId) -> Point { sample_point(@mesh, id) }
+
+// Returns a cell's side of one rule.
+pub fn Arrangement.side(self, id: CellId, label: Str) -> Side fails UnknownLabel {
+  @rule(label).equation.side_of(@sample(id)) else panic("a cell's sample point isn't on a line")
+}
+
+// Returns the cells that are on all these sides, in order of id. If there are none, these outcomes
+// can't occur together.
+pub fn Arrangement.cells_where(self, outcomes: [(Str, Side)]) -> List<CellId> fails UnknownLabel {
+  conditions = outcomes.map(((label, side)) => {
+    rule = @rule(label)
+    walk.Condition { line: rule.line, equation: rule.equation, side }
+  })
+
+  walk.cells_meeting(@mesh, conditions)
+}
+
+fn Arrangement.rule(self, label: Str) -> Rule { @rules.get(label) else fail UnknownLabel { label } }
 
 // Returns a point's side of each rule, or none if it's on a line.
 pub fn Arrangement.sides_at(self, point: Point) -> List<Side>? {

@@ -12,6 +12,9 @@ pub type VertexId = index of Mesh.vertices
 pub type EdgeId = index of Mesh.edges
 pub type CellId = index of Mesh.cells
 
+// When a cell is split, its lower part keeps the id. So the first cell is below every line.
+pub const bottom_cell = CellId(0)
+
 // When an edge is split, its left part keeps the id. So `first_edge` and `leaving` never go stale.
 pub data Line { equation: Equation, first_edge: EdgeId }
 pub data Vertex { first: LineId, second: LineId, leaving: EdgeId }
@@ -63,7 +66,7 @@ fn Mesh.first_entry(self, rank: Size) -> Entry {
     return @entry_at(Half { edge: @far_left[rank - 1].first_edge, is_forward: true })
   }
 
-  lowest = @far_left.first() else return Entry { cell: CellId(0), at: 0 }
+  lowest = @far_left.first() else return Entry { cell: bottom_cell, at: 0 }
   ceiling = @entry_at(Half { edge: lowest.first_edge, is_forward: false })
   Entry { ..ceiling, at: ceiling.at + 1 }
 }

@@ -1,7 +1,7 @@
 // Walks from cell to cell.
 
-import ./equation { Point, Position }
-import ./mesh { CellId, EdgeId, Half, Mesh, VertexId }
+import ./equation { Equation, Point, Position, Side }
+import ./mesh { CellId, EdgeId, Half, LineId, Mesh, VertexId, bottom_cell }
 
 // Each point of the plane is in exactly one of these.
 pub type Place = cell(CellId) | edge(EdgeId) | vertex(VertexId)
@@ -22,8 +22,8 @@ pub fn walk_toward(mesh: Mesh, start: CellId, target: Point) -> List<Half> {
 }
 
 pub fn locate(mesh: Mesh, point: Point) -> Place {
-  start = CellId(0)
-  cell = walk_toward(mesh, start, point).last().map(half => mesh.cell_of(half.twin())) else start
+  crossed = walk_toward(mesh, bottom_cell, point)
+  cell = if crossed.last() is some(half) { mesh.cell_of(half.twin()) } else { bottom_cell }
   match mesh.cells[cell].boundary.filter(half => position(mesh, half, point) == :on) {
     [] => :cell(cell)
     [half] => :edge(half.edge)
@@ -34,6 +34,36 @@ pub fn locate(mesh: Mesh, point: Point) -> Place {
     }
     else => panic("a cell is convex, so at most two of its edges meet at a point")
   }
+}
+
+// Asks for one side of an equation, whose line is in the mesh.
+pub data Condition { line: LineId, equation: Equation, side: Side }
+
+// Returns the cells that meet every condition, in order of id. It climbs from the bottom cell and
+// counts the conditions that aren't met, which only changes by those of the line that's crossed.
+pub fn cells_meeting(mesh: Mesh, conditions: [Condition]) -> List<CellId> {
+  var change_going_up = SideTable<LineId, Int>.filled(mesh.lines, 0), unmet_at_bottom = 0
+  for condition in conditions {
+    wants_above = condition.equation.position(condition.side) == :above
+    change_going_up[condition.line] += if wants_above { -1 } else { 1 }
+    if wants_above { unmet_at_bottom += 1 }
+  }
+
+  var is_seen = SideTable<CellId, Bool>.filled(mesh.cells, false), found = List<CellId>()
+  var pending: List<(CellId, Int)> = [(bottom_cell, unmet_at_bottom)]
+
+  // allow(may-not-terminate): a cell is only pushed the first time that it's seen.
+  while pending.pop() is some((cell, unmet)) {
+    if unmet == 0 { found.push(cell) }
+    for half in mesh.cells[cell].boundary {
+      edge = mesh.edges[half.edge]
+      if half.is_forward or is_seen[edge.above] { continue }
+      is_seen[edge.above] = true
+      pending.push((edge.above, unmet + change_going_up[edge.line]))
+    }
+  }
+
+  found.sorted()
 }
 
 // Whether a half's line is strictly between its cell and the point.
