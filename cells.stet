@@ -7,6 +7,7 @@ pub module
 
 import ./geometry/equation
 import ./geometry/fraction
+import ./geometry/level { trace_level }
 import ./geometry/mesh { Half, Mesh }
 import ./geometry/sample { sample_point }
 import ./geometry/walk
@@ -21,6 +22,7 @@ pub type VertexId = mesh.VertexId
 pub type EdgeId = mesh.EdgeId
 pub type CellId = mesh.CellId
 pub type Place = walk.Place
+pub type Piece = level.Piece
 
 // What was added under a label. Rules on one line each keep the equation that they were given, so
 // they can disagree about which side is `less`.
@@ -65,6 +67,9 @@ pub data Cell {
 
 // A move across one edge, into `cell`.
 pub data Step { edge: EdgeId, line: LineId, cell: CellId }
+
+// Whether a line with several labels takes up one rank, or one for each label.
+pub type Counting = lines | labels
 
 pub type Arrangement {
   // The rules by label, in the order in which they were added.
@@ -137,7 +142,7 @@ pub fn Arrangement.vertex(self, id: VertexId) -> Vertex {
   Vertex {
     id,
     point: @mesh.point(id),
-    lines: fan.filter(half => half.is_forward).map(half => @mesh.edges[half.edge].line),
+    lines: fan.filter(half => half.is_forward).map(half => @mesh.line_of(half.edge)),
     edges: fan.map(half => half.edge),
   }
 }
@@ -227,7 +232,31 @@ pub fn Arrangement.path(self, start: CellId, goal: CellId) -> List<Step> {
 }
 
 fn Arrangement.step_across(self, half: Half) -> Step {
-  Step { edge: half.edge, line: @mesh.edges[half.edge].line, cell: @mesh.cell_of(half.twin()) }
+  Step { edge: half.edge, line: @mesh.line_of(half.edge), cell: @mesh.cell_of(half.twin()) }
+}
+
+// Returns the chain that follows the kth lowest line from left to right, or none unless k is from 1
+// to `rank_count`. Each piece is on a different line from the one before.
+pub fn Arrangement.level(self, k: Int, counting: Counting = :lines) -> List<Piece>? {
+  trace_level(@mesh, k, line => @ranks_of(line, counting))
+}
+
+// Returns the middle level, or the lower of the middle two. It's none if no line has a rank.
+pub fn Arrangement.median(self, counting: Counting = :lines) -> List<Piece>? {
+  @level(@rank_count(counting).ceil_div(2), counting)
+}
+
+// Returns the number of levels. A vertical line has no height, so it doesn't count.
+pub fn Arrangement.rank_count(self, counting: Counting = :lines) -> Size {
+  @mesh.far_left.sum(line => @ranks_of(line, counting))
+}
+
+fn Arrangement.ranks_of(self, line: LineId, counting: Counting) -> Size {
+  if @mesh.lines[line].equation.is_vertical() { return 0 }
+  match counting {
+    :lines => 1
+    :labels => @labels_by_line[Int(line)].size
+  }
 }
 
 // Whether the point is strictly on the given side of each rule, in exact arithmetic.

@@ -207,6 +207,7 @@ pub fn Mesh.point(self, vertex: VertexId) -> Point {
   vertex.first.equation.crossing(vertex.second.equation)
 }
 
+pub fn Mesh.line_of(self, edge: EdgeId) -> LineId { edge.line }
 pub fn Mesh.equation_of(self, edge: EdgeId) -> Equation { edge.line.equation }
 
 pub fn Mesh.cell_of(self, half: Half) -> CellId {
