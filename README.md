@@ -1,11 +1,11 @@
-# cells
+# arrangement
 
 A Stet package that builds the exact subdivision of the plane by a set of lines. Add linear rules in x and y, and it tells you which combinations of outcomes can really occur, with a point for each. It also gives the vertices and edges, walks between cells, and traces the median or any other ranked line.
 
-Add it with `stet add DIR geometry/cells`, where DIR is this folder.
+Add it with `stet add DIR geometry/arrangement`, where DIR is this folder.
 
 ```stet
-import geometry/cells { Arrangement }
+import geometry/arrangement { Arrangement }
 
 fn main() {
   var plane = Arrangement()

@@ -1,7 +1,7 @@
 // A program that uses the package. A workshop makes x chairs and y tables in a week, and wants to
 // know which of its limits can be broken together. It then compares three quotes for delivery.
 
-import cells { Arrangement, Cell, Fraction, Point }
+import arrangement { Arrangement, Cell, Fraction, Point }
 
 fn describe(plane: Arrangement, cell: Cell) -> Text {
   labels = plane.rules.keys()

@@ -1,6 +1,6 @@
 // Builds large arrangements of several kinds, checks them and says how long each part took.
 
-import cells { Arrangement, CellId }
+import arrangement { Arrangement, CellId }
 import random
 
 const line_count = 1000

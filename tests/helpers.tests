@@ -1,4 +1,4 @@
-import cells { Arrangement }
+import arrangement { Arrangement }
 
 // The a, b and c of a·x + b·y = c.
 pub type Row = (Int, Int, Int)

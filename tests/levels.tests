@@ -1,4 +1,4 @@
-import cells { Arrangement, Counting, Equation, Fraction, Piece }
+import arrangement { Arrangement, Counting, Equation, Fraction, Piece }
 import ./helpers { SmallRows, arrange, lines_of }
 
 fn route(plane: Arrangement, chain: List<Piece>?) -> Text {

@@ -1,4 +1,4 @@
-import cells { Arrangement, Equation }
+import arrangement { Arrangement, Equation }
 import ./helpers { SmallRows, arrange, lines_of }
 
 test "identical lines merge, and keep their labels and equations" {

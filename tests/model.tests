@@ -1,7 +1,7 @@
 // A slow account of which patterns can occur, which shares no code with the package.
 
+import arrangement { Side }
 import big { Integer }
-import cells { Side }
 import ./helpers { Row }
 
 // Says that the terms times (y, x, 1) add up to more than 0.

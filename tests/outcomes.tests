@@ -1,4 +1,4 @@
-import cells { CellId, Side, UnknownLabel }
+import arrangement { CellId, Side, UnknownLabel }
 import ./helpers { SmallRows, arrange, lines_of }
 
 test "outcomes that contradict each other have no cell" {

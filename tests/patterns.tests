@@ -1,4 +1,4 @@
-import cells { Arrangement, Side }
+import arrangement { Arrangement, Side }
 import random
 import ./helpers { Row, SmallRows, arrange, lines_of }
 import ./model { possible_patterns }

@@ -1,4 +1,4 @@
-import cells { Arrangement, Edge, Point }
+import arrangement { Arrangement, Edge, Point }
 import ./helpers { SmallRows, arrange, lines_of }
 
 test "lines through one point make one vertex" {

@@ -1,4 +1,4 @@
-import cells { Arrangement, CellId, Fraction, LineId, Point }
+import arrangement { Arrangement, CellId, Fraction, LineId, Point }
 import ./helpers { Small, SmallRows, arrange, lines_of }
 
 // Returns the lines that two cells are on different sides of.
