@@ -1,4 +1,4 @@
-import arrangement { Arrangement, Equation }
+import arrangement { AddError, Arrangement, Equation, UnknownLabel }
 import ./helpers { SmallRows, arrange, lines_of }
 
 test "identical lines merge, and keep their labels and equations" {
@@ -22,6 +22,12 @@ test "a refused line changes nothing" {
   expect plane.add("flat", 0, 0, each(0, 1)) fails :not_a_line("flat")
   expect plane.add("cost", 1, 0, 0) fails :label_in_use("cost")
   expect plane.rules.keys() == ["cost"] and plane.cell_count() == 2
+}
+
+test "a failure names its label" {
+  expect "{AddError.not_a_line("flat")}" == `"flat" isn't a line, since a and b are both 0`
+  expect "{AddError.label_in_use("cost")}" == `there's already a line labeled "cost"`
+  expect UnknownLabel { label: "cots" }.text() == `there's no line labeled "cots"`
 }
 
 test "labels share a line just when their equations are multiples" (drawn: SmallRows) {
