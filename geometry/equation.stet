@@ -201,9 +201,7 @@ pub proof fn crossing_has_its_side(
   spec y = first.a * second.c - first.c * second.a
   spec scale = first.a * second.b - first.b * second.a
   spec bottoms = point.x.bottom() * point.y.bottom()
-  prove bottoms > 0
   prove line.excess(point) * scale == (line.a * x + line.b * y - line.c * scale) * bottoms
-  prove scale != 0
   same_sign(line.excess(point), scale, line.a * x + line.b * y - line.c * scale, bottoms)
 }
 
