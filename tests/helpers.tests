@@ -1,4 +1,5 @@
-import arrangement { Arrangement }
+import arrangement { Arrangement, Edge, Fraction, Point }
+import big { Integer }
 
 // The a, b and c of a·x + b·y = c.
 pub type Row = (Int, Int, Int)
@@ -6,10 +7,50 @@ pub type Row = (Int, Int, Int)
 // With so few values, lines are often parallel, identical, vertical or through one point.
 pub type Small = Int where -3 <= it <= 3
 pub type SmallRows = List<(Small, Small, Small)> where it.size <= 9
+pub type WideRows = List<Row> where it.size <= 5
 
 // Leaves out the rows that aren't lines, which `add` refuses.
 pub fn lines_of(rows: SmallRows) -> List<Row> {
-  rows.filter_map(((a, b, c)) => if a == 0 and b == 0 { none } else { (Int(a), Int(b), Int(c)) })
+  only_lines(rows.map(((a, b, c)) => (Int(a), Int(b), Int(c))))
+}
+
+fn only_lines(rows: [Row]) -> List<Row> { rows.filter(((a, b, _)) => a != 0 or b != 0) }
+
+// What a test draws, to make lines of each scale from.
+pub data Figure { small: SmallRows, wide: WideRows }
+
+// Random wide lines are almost never parallel or through one point, so the three scales in the
+// middle make huge coefficients from small ones.
+pub type Scale = small | skewed | stretched | nudged | wide
+
+const huge = 1 << 59
+
+// A test that calls this runs once for each scale.
+pub fn Figure.at_each_scale(self) -> List<Row> { @at_scale(each(Scale.all)) }
+
+pub fn Figure.at_scale(self, scale: Scale) -> List<Row> {
+  rows = lines_of(@small)
+  match scale {
+    :small => rows
+
+    // This change of coordinates keeps every coincidence, and makes the slopes almost equal.
+    :skewed => rows.map(((a, b, c)) => {
+      (a * huge + b * (huge + 1), a * (huge - 1) + b * huge, c + a * (huge + 7) - b * 12_345)
+    })
+
+    // This one keeps vertical lines too, and shrinks the figure to a speck.
+    :stretched => rows.map(((a, b, c)) => {
+      (a * (huge + 1) + b * 5, b * (huge - 1), c + a * (huge / 3) - b * (huge / 7))
+    })
+
+    // These lines only just miss being parallel, identical, vertical or through one point.
+    :nudged => List.filled_by(rows.size, at => {
+      (a, b, c) = rows[at]
+      (a * huge + at % 2, b * huge + at % 3 - 1, c * huge + at / 4)
+    })
+
+    :wide => only_lines(@wide)
+  }
 }
 
 // Labels each line with its row's number.
@@ -20,4 +61,42 @@ pub fn arrange(rows: [Row]) -> Arrangement {
   }
 
   plane
+}
+
+// Returns a point on an edge that isn't one of its ends.
+pub fn point_inside(plane: Arrangement, edge: Edge) -> Point {
+  equation = plane.line(edge.line).equation
+  start = edge.start.map(id => plane.vertex(id).point)
+  end = edge.end.map(id => plane.vertex(id).point)
+  if equation.b == 0 {
+    y = between(start.map(point => point.y), end.map(point => point.y))
+    return Point { x: Fraction(equation.c, equation.a), y }
+  }
+
+  x = between(start.map(point => point.x), end.map(point => point.x))
+  Point { x, y: equation.height_at(x) else panic("the line isn't vertical") }
+}
+
+fn between(start: Fraction?, end: Fraction?) -> Fraction {
+  match (start, end) {
+    (some(low), some(high)) =>
+      Fraction.of_big(low.numerator.add(high.numerator), low.denominator.add(high.denominator))
+    (some(low), none) => plus(low, Fraction(1000))
+    (none, some(high)) => plus(high, Fraction(-1000))
+    (none, none) => Fraction(-1000)
+  }
+}
+
+pub fn plus(one: Fraction, other: Fraction) -> Fraction {
+  top = one.numerator.mul(other.denominator).add(other.numerator.mul(one.denominator))
+  Fraction.of_big(top, one.denominator.mul(other.denominator))
+}
+
+// Returns a point that's moved by far less than the gap between any vertex and another line.
+pub fn beside(point: Point, right: Int, up: Int) -> Point {
+  fineness = Integer.from_int(10).pow(80)
+  Point {
+    x: plus(point.x, Fraction.of_big(Integer.from_int(right), fineness)),
+    y: plus(point.y, Fraction.of_big(Integer.from_int(up), fineness)),
+  }
 }

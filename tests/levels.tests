@@ -1,5 +1,5 @@
-import arrangement { Arrangement, Counting, Equation, Fraction, Piece }
-import ./helpers { SmallRows, arrange, lines_of }
+import arrangement { Arrangement, Counting, Equation, Piece }
+import ./helpers { Figure, arrange, point_inside }
 
 fn route(plane: Arrangement, chain: List<Piece>?) -> Text {
   pieces = chain else return "none"
@@ -40,19 +40,9 @@ test "the median of an even number is the lower one" {
   expect route(plane, plane.median()) == "1"
 }
 
-// Returns an x that's strictly inside an edge.
-fn x_inside(start: Fraction?, end: Fraction?) -> Fraction {
-  match (start, end) {
-    (some(low), some(high)) =>
-      Fraction.of_big(low.numerator.add(high.numerator), low.denominator.add(high.denominator))
-    (some(_), none) => Fraction(1000)
-    (none, _) => Fraction(-1000)
-  }
-}
-
 // No line crosses the inside of an edge, so one x on each edge checks the chain everywhere.
-test "a level is as high as the kth of the sorted heights" (drawn: SmallRows, counting: Counting) {
-  plane = arrange(lines_of(drawn))
+test "a level is as high as the kth of the sorted heights" (figure: Figure, counting: Counting) {
+  plane = arrange(figure.at_each_scale())
   equations: List<Equation> = match counting {
     :lines => plane.lines().map(line => line.equation)
     :labels => plane.rules.values().map(rule => rule.equation)
@@ -63,11 +53,7 @@ test "a level is as high as the kth of the sorted heights" (drawn: SmallRows, co
     pieces = try plane.level(k, counting)
     for id in pieces.flat_map(piece => piece.edges) {
       edge = plane.edge(id)
-      x = x_inside(
-        edge.start.map(vertex => plane.vertex(vertex).point.x),
-        edge.end.map(vertex => plane.vertex(vertex).point.x),
-      )
-
+      x = point_inside(plane, edge).x
       var heights = equations.filter_map(equation => equation.height_at(x))
       heights.sort_with((one, other) => one.is_less_than(other))
       expect plane.line(edge.line).equation.height_at(x) == heights[k - 1]
@@ -75,11 +61,8 @@ test "a level is as high as the kth of the sorted heights" (drawn: SmallRows, co
   }
 }
 
-test "a level is unbroken, and its pieces end where it turns" (
-  drawn: SmallRows,
-  counting: Counting,
-) {
-  plane = arrange(lines_of(drawn))
+test "a level is unbroken, and its pieces end where it turns" (figure: Figure, counting: Counting) {
+  plane = arrange(figure.at_each_scale())
   for k in 1..=plane.rank_count(counting) {
     pieces = try plane.level(k, counting)
     edges = pieces.flat_map(piece => piece.edges).map(id => plane.edge(id))

@@ -1,5 +1,5 @@
 import arrangement { AddError, Arrangement, Equation, UnknownLabel }
-import ./helpers { SmallRows, arrange, lines_of }
+import ./helpers { Figure, arrange }
 
 test "identical lines merge, and keep their labels and equations" {
   var plane = Arrangement()
@@ -30,14 +30,16 @@ test "a failure names its label" {
   expect UnknownLabel { label: "cots" }.text() == `there's no line labeled "cots"`
 }
 
-test "labels share a line just when their equations are multiples" (drawn: SmallRows) {
-  rows = lines_of(drawn)
+test "labels share a line just when their equations are multiples" (figure: Figure) {
+  rows = figure.at_each_scale()
   plane = arrange(rows)
   expect plane.lines().sum(line => line.labels.size) == rows.size
   for number, (a, b, c) in rows {
     labels = plane.line(try plane.rules.get("{number}")?.line).labels
     for other, (d, e, f) in rows {
-      expect labels.has("{other}") == (a * e == b * d and a * f == c * d and b * f == c * e)
+      is_multiple =
+        i128(a) * e == i128(b) * d and i128(a) * f == i128(c) * d and i128(b) * f == i128(c) * e
+      expect labels.has("{other}") == is_multiple
     }
   }
 }

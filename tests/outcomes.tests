@@ -1,5 +1,5 @@
 import arrangement { CellId, Side, UnknownLabel }
-import ./helpers { SmallRows, arrange, lines_of }
+import ./helpers { Figure, arrange }
 
 test "outcomes that contradict each other have no cell" {
   plane = arrange([(1, 0, 0), (0, 1, 0), (1, 1, 0), (-1, 0, 0)])
@@ -18,8 +18,8 @@ test "a misspelled label is refused, and not taken to be impossible" {
 
 type Picks = List<(u8, Side)> where it.size <= 4
 
-test "a search finds the cells whose patterns match" (drawn: SmallRows, picks: Picks) {
-  rows = lines_of(drawn)
+test "a search finds the cells whose patterns match" (figure: Figure, picks: Picks) {
+  rows = figure.at_each_scale()
   if rows.is_empty() { return }
 
   plane = arrange(rows)

@@ -1,6 +1,6 @@
 import arrangement { Arrangement, Side }
 import random
-import ./helpers { Row, SmallRows, arrange, lines_of }
+import ./helpers { Figure, Row, arrange }
 import ./model { possible_patterns }
 
 fn samples(rows: [Row]) -> List<Text> {
@@ -38,30 +38,16 @@ test "a triangle far too small for floats is still a cell" {
   expect plane.vertex_count() == 3 and patterns(plane).size == 7
 }
 
-test "each pattern that can occur has exactly one cell" (drawn: SmallRows) {
+test "each pattern that can occur has exactly one cell" (figure: Figure) {
   set_time_limit(120s)
-  rows = lines_of(drawn)
+  rows = figure.at_each_scale()
   expect patterns(arrange(rows)) == possible_patterns(rows)
 }
 
-type WideRows = List<Row> where it.size <= 5
-
-test "so does each pattern of lines with any coefficients" (drawn: WideRows) {
+test "a huge change of coordinates keeps the patterns" (figure: Figure) {
   set_time_limit(120s)
-  rows = drawn.filter(((a, b, _)) => a != 0 or b != 0)
-  expect patterns(arrange(rows)) == possible_patterns(rows)
-}
-
-// Random wide lines are almost never parallel or through one point, but these are.
-test "a huge change of coordinates keeps the patterns" (drawn: SmallRows) {
-  set_time_limit(120s)
-  rows = lines_of(drawn)
-  huge = 1 << 59
-  moved = rows.map(((a, b, c)) => {
-    (a * huge + b * (huge + 1), a * (huge - 1) + b * huge, c + a * (huge + 7) - b * 12_345)
-  })
-
-  expect patterns(arrange(moved)) == patterns(arrange(rows))
+  moved = figure.at_scale(each(:skewed, :stretched))
+  expect patterns(arrange(moved)) == patterns(arrange(figure.at_scale(:small)))
 }
 
 // Describes the cells without ids, and with their sides by label.
@@ -73,9 +59,9 @@ fn describe(plane: Arrangement) -> Map<Text, (Map<Text, Side>, Bool, Int)> {
   })
 }
 
-test "the order of the lines changes no cell, and no sample" (drawn: SmallRows, seed: u64) {
+test "the order of the lines changes no cell, and no sample" (figure: Figure, seed: u64) {
   set_time_limit(120s)
-  rows = lines_of(drawn)
+  rows = figure.at_each_scale()
   var order = List.filled_by(rows.size, at => at), rng = random.new(seed), shuffled = Arrangement()
   rng.shuffle(edit order)
   for at in order { shuffled.add("{at}", rows[at].0, rows[at].1, rows[at].2) }

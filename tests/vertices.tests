@@ -1,5 +1,5 @@
 import arrangement { Arrangement, Edge, Point }
-import ./helpers { SmallRows, arrange, lines_of }
+import ./helpers { Figure, arrange }
 
 test "lines through one point make one vertex" {
   plane = arrange([(3, 0, 1), (1, 1, 1), (0, 3, 2), (2, -1, 0), (4, -2, 0)])
@@ -15,8 +15,8 @@ test "a vertical edge has its left cell above it" {
   expect "{plane.sample(edge.above)} {plane.sample(edge.below)}" == "(-1, 0) (1, 0)"
 }
 
-test "each crossing is one vertex, which has all the lines through it" (drawn: SmallRows) {
-  plane = arrange(lines_of(drawn))
+test "each crossing is one vertex, which has all the lines through it" (figure: Figure) {
+  plane = arrange(figure.at_each_scale())
   (lines, vertices) = (plane.lines(), plane.vertices())
   var crossings = Set<Point>()
   for one in lines {
@@ -40,8 +40,8 @@ fn comes_before(one: Point, other: Point) -> Bool {
   if one.x == other.x { one.y.is_less_than(other.y) } else { one.x.is_less_than(other.x) }
 }
 
-test "a line's edges run from left to right through its vertices" (drawn: SmallRows) {
-  plane = arrange(lines_of(drawn))
+test "a line's edges run from left to right through its vertices" (figure: Figure) {
+  plane = arrange(figure.at_each_scale())
   for line in plane.lines() {
     var stops = plane.vertices().filter(vertex => vertex.lines.has(line.id))
     stops.sort_with((one, other) => comes_before(one.point, other.point))
@@ -55,8 +55,8 @@ test "a line's edges run from left to right through its vertices" (drawn: SmallR
   }
 }
 
-test "an edge has the cells that have it, above and below its line" (drawn: SmallRows) {
-  plane = arrange(lines_of(drawn))
+test "an edge has the cells that have it, above and below its line" (figure: Figure) {
+  plane = arrange(figure.at_each_scale())
   all_cells = plane.cells()
   for edge in plane.edges() {
     owners = all_cells.filter(cell => cell.edges.has(edge.id)).map(cell => cell.id)
@@ -73,8 +73,8 @@ test "an edge has the cells that have it, above and below its line" (drawn: Smal
   }
 }
 
-test "an unbounded cell's edges begin and end at infinity" (drawn: SmallRows) {
-  plane = arrange(lines_of(drawn))
+test "an unbounded cell's edges begin and end at infinity" (figure: Figure) {
+  plane = arrange(figure.at_each_scale())
   for cell in plane.cells() {
     edges = cell.edges.map(id => plane.edge(id))
     if cell.is_bounded {

@@ -1,5 +1,5 @@
 import arrangement { Arrangement, CellId, Fraction, LineId, Point }
-import ./helpers { Small, SmallRows, arrange, lines_of }
+import ./helpers { Figure, Small, arrange, beside, point_inside }
 
 // Returns the lines that two cells are on different sides of.
 fn lines_between(plane: Arrangement, one: CellId, other: CellId) -> Set<LineId> {
@@ -19,8 +19,8 @@ test "cells that only share a vertex aren't neighbors" {
   expect reached == ["(-1, 1)", "(1, -1)"]
 }
 
-test "a cell's neighbors are the cells that are one line away" (drawn: SmallRows, pick: u16) {
-  plane = arrange(lines_of(drawn))
+test "a cell's neighbors are the cells that are one line away" (figure: Figure, pick: u16) {
+  plane = arrange(figure.at_each_scale())
   cell = plane.cell(CellId(Int(pick) % plane.cell_count()))
   steps = plane.neighbors(cell.id)
   expect steps.map(step => step.edge) == cell.edges
@@ -32,8 +32,8 @@ test "a cell's neighbors are the cells that are one line away" (drawn: SmallRows
   expect steps.map(step => step.cell).sorted() == near.map(other => other.id)
 }
 
-test "a path crosses just the lines between its ends" (drawn: SmallRows, one: u16, other: u16) {
-  plane = arrange(lines_of(drawn))
+test "a path crosses just the lines between its ends" (figure: Figure, one: u16, other: u16) {
+  plane = arrange(figure.at_each_scale())
   (start, goal) = (CellId(Int(one) % plane.cell_count()), CellId(Int(other) % plane.cell_count()))
   steps = plane.path(start, goal)
   expect steps.map(step => step.line).sorted() == lines_between(plane, start, goal).keys().sorted()
@@ -47,24 +47,35 @@ test "a path crosses just the lines between its ends" (drawn: SmallRows, one: u1
   expect cell == goal
 }
 
-test "each sample and each vertex is found where it is" (drawn: SmallRows) {
-  plane = arrange(lines_of(drawn))
+test "each sample, edge and vertex is found where it is" (figure: Figure) {
+  plane = arrange(figure.at_each_scale())
   for cell in plane.cells() { expect plane.locate(cell.sample) == :cell(cell.id) }
+  for edge in plane.edges() {
+    expect plane.locate(point_inside(plane, edge)) == :edge(edge.id)
+  }
+
   for vertex in plane.vertices() { expect plane.locate(vertex.point) == :vertex(vertex.id) }
 }
 
-test "any point is found in a place that has its sides" (drawn: SmallRows, x: Small, y: Small) {
-  plane = arrange(lines_of(drawn))
-  point = Point { x: Fraction(x, 2), y: Fraction(y, 2) }
+fn expect_found(plane: Arrangement, point: Point) {
   match plane.locate(point) {
     :cell(id) => expect plane.sides_at(point) == plane.cell(id).sides
     :vertex(id) => expect plane.vertex(id).point == point
     :edge(id) => {
       edge = plane.edge(id)
       for line in plane.lines() {
-        beside = line.equation.side_of(plane.sample(edge.above))
-        expect line.equation.side_of(point) == if line.id == edge.line { none } else { beside }
+        side = line.equation.side_of(plane.sample(edge.above))
+        expect line.equation.side_of(point) == if line.id == edge.line { none } else { side }
       }
     }
   }
+}
+
+test "any point is found in a place that has its sides" (figure: Figure, x: Small, y: Small) {
+  expect_found(arrange(figure.at_each_scale()), Point { x: Fraction(x, 2), y: Fraction(y, 2) })
+}
+
+test "so is a point that only just misses a vertex" (figure: Figure, right: Small, up: Small) {
+  plane = arrange(figure.at_each_scale())
+  for vertex in plane.vertices() { expect_found(plane, beside(vertex.point, right, up)) }
 }
