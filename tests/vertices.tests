@@ -1,4 +1,4 @@
-import arrangement { Arrangement, Edge, Point }
+import arrangement { Arrangement, CellId, Edge, Equation, Fraction, Point, VertexId }
 import ./helpers { Figure, arrange }
 
 test "lines through one point make one vertex" {
@@ -33,6 +33,32 @@ test "each crossing is one vertex, which has all the lines through it" (figure: 
 
     touching = plane.edges().filter(edge => edge.start == vertex.id or edge.end == vertex.id)
     expect vertex.edges.sorted() == touching.map(edge => edge.id)
+  }
+}
+
+// The slope is -a / b, and a vertical line has the greatest.
+fn has_less_slope(one: Equation, other: Equation) -> Bool {
+  if one.b == 0 or other.b == 0 { return one.b != 0 }
+  Fraction(other.a, other.b).is_less_than(Fraction(one.a, one.b))
+}
+
+test "a vertex's lines are in order of slope, and its edges run counterclockwise" (figure: Figure) {
+  plane = arrange(figure.at_each_scale())
+  for vertex in plane.vertices() {
+    equations = vertex.lines.map(id => plane.line(id).equation)
+    for at in 1..equations.size { expect has_less_slope(equations[at - 1], equations[at]) }
+
+    // Turning from straight down, a ray meets the lines by slope on the right, and again on the
+    // left.
+    edges = vertex.edges.map(id => plane.edge(id))
+    var turn = vertex.lines.flat_map(
+      line => edges.filter(edge => edge.line == line and edge.start == vertex.id)
+    )
+      + vertex.lines.flat_map(
+        line => edges.filter(edge => edge.line == line and edge.end == vertex.id)
+      )
+    turn.rotate_left(try turn.find(edges[0]))
+    expect edges == turn
   }
 }
 
@@ -86,3 +112,17 @@ test "an unbounded cell's edges begin and end at infinity" (figure: Figure) {
 }
 
 fn is_unbounded(edge: Edge) -> Bool { edge.start is none or edge.end is none }
+
+// Returns where an edge begins and ends, for someone who keeps the cell on their left.
+fn ends_around(edge: Edge, cell: CellId) -> (VertexId?, VertexId?) {
+  if edge.above == cell { (edge.start, edge.end) } else { (edge.end, edge.start) }
+}
+
+test "a cell's edges run counterclockwise" (figure: Figure) {
+  plane = arrange(figure.at_each_scale())
+  for cell in plane.cells() {
+    ends = cell.edges.map(id => ends_around(plane.edge(id), cell.id))
+    for at, (_, head) in ends { expect head == ends[(at + 1) % ends.size].0 }
+    if ends.first() is some((tail, _)) { expect cell.is_bounded == (tail is not none) }
+  }
+}
