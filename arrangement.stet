@@ -1,7 +1,7 @@
 // The exact subdivision of the plane by a set of labeled lines.
 //
-// Ids count from 0, and belong to the arrangement that gave them out. Adding a line keeps each line
-// and vertex as it was, but the id of an edge or a cell that it cuts then names just one part.
+// Ids count from 0, and belong to the arrangement that gave them out. Adding a line keeps the id of
+// each line and vertex, but the id of an edge or a cell that it cuts then names just one part.
 
 pub module
 
