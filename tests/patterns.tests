@@ -1,7 +1,8 @@
 import arrangement { Arrangement, Side }
 import random
+import ../geometry/fraction { simplest_between }
 import ./helpers { Figure, Row, arrange }
-import ./model { possible_patterns }
+import ./model { possible_patterns, x_span, y_span }
 
 fn samples(rows: [Row]) -> List<Text> {
   arrange(rows).cells().map(cell => "{cell.sample}").sorted()
@@ -48,6 +49,18 @@ test "a huge change of coordinates keeps the patterns" (figure: Figure) {
   set_time_limit(120s)
   moved = figure.at_scale(each(:skewed, :stretched))
   expect patterns(arrange(moved)) == patterns(arrange(figure.at_scale(:small)))
+}
+
+// `simplest_between` is checked on its own, so this is about the bounds that it's given.
+test "a sample has the simplest x in its cell, and then the simplest y" (figure: Figure) {
+  set_time_limit(120s)
+  rows = figure.at_each_scale()
+  for cell in arrange(rows).cells() {
+    across = x_span(rows, cell.sides)
+    expect cell.sample.x == simplest_between(across.low, across.high)
+    upward = y_span(rows, cell.sides, cell.sample.x)
+    expect cell.sample.y == simplest_between(upward.low, upward.high)
+  }
 }
 
 // Describes the cells without ids, and with their sides by label.
