@@ -57,17 +57,47 @@ pub spec fn precedes(low: Fraction, high: Fraction) -> Bool {
   low.top() * high.bottom() < high.top() * low.bottom()
 }
 
+// Any fraction at all, for claims about every one. It needn't be in lowest terms.
+pub spec data Ratio { top: Int, bottom: Int }
+
+pub spec fn Ratio.is_between(self, low: Fraction?, high: Fraction?) -> Bool {
+  @bottom > 0
+    and (low is not some(from) or from.top() * @bottom < @top * from.bottom())
+    and (high is not some(to) or @top * to.bottom() < to.top() * @bottom)
+}
+
+// Whether the fraction is strictly between the bounds, and no other there has a smaller
+// denominator, or a numerator that's nearer to 0.
+pub spec fn Fraction.is_simplest_between(self, low: Fraction?, high: Fraction?) -> Bool {
+  Ratio { top: @top(), bottom: @bottom() }.is_between(low, high) and every other: Ratio {
+    if other.is_between(low, high) {
+      @bottom() <= other.bottom and @top().abs() <= other.top.abs()
+    }
+  }
+}
+
 // Returns the fraction with the smallest denominator that's strictly between the bounds, or the
 // whole number nearest to 0 if there are several. A bound that's none is no bound.
 pub fn simplest_between(low: Fraction?, high: Fraction?) -> Fraction {
   require if low is some(from) and high is some(to) { from.is_less_than(to) }
   claim if low is some(bound) { precedes(bound, result) }
   claim if high is some(bound) { precedes(result, bound) }
+  claim result.is_simplest_between(low, high)
 
   zero = Fraction { numerator: Integer.from_int(0), denominator: Integer.from_int(1) }
   if low is some(bound) and not bound.is_less_than(zero) { return simplest_above(bound, high) }
   if high is some(bound) and not zero.is_less_than(bound) {
-    return simplest_above(bound.negated(), low.map(other => other.negated())).negated()
+    (mirrored_low, mirrored_high) = (bound.negated(), low.map(other => other.negated()))
+    mirrored = simplest_above(mirrored_low, mirrored_high)
+    prove every other: Ratio {
+      if other.is_between(low, high) {
+        mirrored.bottom() <= other.bottom and mirrored.top() <= -other.top
+      }
+    } by {
+      prove Ratio { top: -other.top, bottom: other.bottom }.is_between(mirrored_low, mirrored_high)
+    }
+
+    return mirrored.negated()
   }
 
   zero
@@ -79,19 +109,34 @@ fn simplest_above(low: Fraction, high: Fraction?) -> Fraction {
   proved require low.top() >= 0 and if high is some(bound) { precedes(low, bound) }
   claim precedes(low, result) and result.top() > 0
   claim if high is some(bound) { precedes(result, bound) }
+  claim every other: Ratio {
+    if other.is_between(low, high) {
+      result.bottom() <= other.bottom and result.top() <= other.top
+    }
+  }
+
   claim terminates
   decreases low.bottom() + if high is some(bound) { bound.bottom() } else { 0 }
 
   division = low.numerator.div_rem_floor(low.denominator) else panic("a denominator isn't 0")
   whole = division.quotient
   next_whole = Fraction { numerator: whole.add_int(1), denominator: Integer.from_int(1) }
+  prove every other: Ratio {
+    if other.is_between(low, high) {
+      other.top > whole.value() * other.bottom and other.top > whole.value()
+    }
+  } by {
+    past_whole(low, whole.value(), other)
+  }
+
   bound = high else return next_whole
   if next_whole.is_less_than(bound) { return next_whole }
 
   inner_low = bound.inverse_past(whole) else panic("the upper bound is above the lower one")
+  inner_high = low.inverse_past(whole)
 
   // allow(deep-input): each level is a step of Euclid's algorithm, so there are under two per bit.
-  inner = simplest_above(inner_low, low.inverse_past(whole))
+  inner = simplest_above(inner_low, inner_high)
   simplest = Fraction {
     numerator: whole.mul(inner.numerator).add(inner.denominator),
     denominator: copy inner.numerator,
@@ -103,7 +148,28 @@ fn simplest_above(low: Fraction, high: Fraction?) -> Fraction {
   prove inner.top() * excess < low.bottom() * inner.bottom()
   prove inner.top() * (bound.top() - whole.value() * bound.bottom())
     > bound.bottom() * inner.bottom()
+
+  // The same step takes any other fraction between the bounds to one that's no simpler than
+  // `inner`.
+  prove every other: Ratio {
+    if other.is_between(low, high) {
+      simplest.bottom() <= other.bottom and simplest.top() <= other.top
+    }
+  } by {
+    spec inverted = Ratio { top: other.bottom, bottom: other.top - whole.value() * other.bottom }
+    prove inverted.is_between(inner_low, inner_high)
+    prove inner.top() <= inverted.top and inner.bottom() <= inverted.bottom
+    prove whole.value() * inner.top() <= whole.value() * other.bottom
+  }
+
   simplest
+}
+
+proof fn past_whole(low: Fraction, whole: Int, other: Ratio) {
+  require 0 <= whole, whole * low.bottom() <= low.top(), other.is_between(low, none)
+  claim other.top > whole * other.bottom >= whole
+
+  prove whole * low.bottom() * other.bottom <= low.top() * other.bottom
 }
 
 // Returns 1 / (self - whole), or none unless self is the greater.

@@ -51,7 +51,7 @@ test "a huge change of coordinates keeps the patterns" (figure: Figure) {
   expect patterns(arrange(moved)) == patterns(arrange(figure.at_scale(:small)))
 }
 
-// `simplest_between` is checked on its own, so this is about the bounds that it's given.
+// `simplest_between` is proved, so this is about the bounds that it's given.
 test "a sample has the simplest x in its cell, and then the simplest y" (figure: Figure) {
   set_time_limit(120s)
   rows = figure.at_each_scale()
