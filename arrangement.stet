@@ -5,10 +5,10 @@
 
 pub module
 
-import ./geometry/equation
+import ./geometry/equation { is_same_line, same_line_is_transitive }
 import ./geometry/fraction
 import ./geometry/level { trace_level }
-import ./geometry/mesh { Half, Mesh }
+import ./geometry/mesh { Half, Mesh, lines_are_distinct }
 import ./geometry/sample { sample_point }
 import ./geometry/walk
 
@@ -77,6 +77,21 @@ pub type Arrangement {
   labels_by_line: List<List<Text>>,
   mesh: Mesh,
 }
+  claim @mesh.is_ordered() and @labels_by_line.size == @mesh.lines.size
+
+  // A rule's line is the one that its equation describes.
+  claim every _, rule in @rules {
+    Int(rule.line) < @mesh.lines.size
+      and is_same_line(@mesh.lines[rule.line].equation, rule.equation)
+  }
+
+  // A line has the labels of its rules, in order, and the equation of the first.
+  claim every number, labels in @labels_by_line { labels == labels_on(@rules.entry_list(), number) }
+  claim every number, labels in @labels_by_line {
+    labels.size > 0
+      and @rules.get(labels[0]) is some(rule)
+      and rule.equation == @mesh.lines[number].equation
+  }
 
 pub type AddError = not_a_line(Text) | label_in_use(Text)
 
@@ -109,9 +124,17 @@ pub fn Arrangement.add(edit self, label: Str, a: Int, b: Int, c: Int) -> ignorab
     @rules.get(label) == Rule { equation: Equation { a, b, c }, line: result }
   }
 
+  // The new rule comes last, and so does its side in each pattern.
+  claim if succeeds {
+    @rules.keys() == (old @rules).keys() + [label]
+      and @rules.values() == (old @rules).values() + [@rules[label]]
+  }
+
   claim every other: Text {
     other == label or @rules.get(other) == (old @rules).get(other)
   }
+
+  claim @mesh.keeps_ids_of(old @mesh)
 
   if a == 0 and b == 0 { fail :not_a_line(label) }
   if @rules.has(label) { fail :label_in_use(label) }
@@ -121,6 +144,15 @@ pub fn Arrangement.add(edit self, label: Str, a: Int, b: Int, c: Int) -> ignorab
   @labels_by_line.grow_to(@mesh.lines.size, [])
   @labels_by_line[Int(line)].push(label)
   @rules[label] = Rule { equation: added, line }
+  spec entry = @rules.entry_list()[@rules.size - 1]
+  prove @rules.entry_list() == (old @rules).entry_list() + [entry]
+  prove every number in 0..@labels_by_line.size {
+    @labels_by_line[number] == labels_on(@rules.entry_list(), number)
+  } by {
+    one_more_label((old @rules).entry_list(), entry, number)
+    if number >= old @labels_by_line.size { no_labels((old @rules).entry_list(), number) }
+  }
+
   line
 }
 
@@ -130,10 +162,16 @@ pub fn Arrangement.edge_count(self) -> Size { @mesh.edges.size }
 pub fn Arrangement.cell_count(self) -> Size { @mesh.cells.size }
 
 pub fn Arrangement.line(self, id: LineId) -> Line {
+  claim result.id == id and result.labels == labels_on(@rules.entry_list(), Int(id))
+  claim result.labels.size > 0 and @rules.get(result.labels[0])?.equation == result.equation
+
   Line { id, equation: @mesh.lines[id].equation, labels: @labels_by_line[Int(id)] }
 }
 
 pub fn Arrangement.lines(self) -> List<Line> {
+  claim result.size == @mesh.lines.size
+  claim every number, line in result { line == @line(LineId(number)) }
+
   List.filled_by(@line_count(), number => @line(LineId(number)))
 }
 
@@ -267,5 +305,43 @@ pub spec fn Arrangement.is_pattern_of(self, sides: [Side], point: Point) -> Bool
     } else {
       rule.equation.excess(point) > 0
     }
+  }
+}
+
+// The labels of the rules that are on a line, in order.
+pub spec fn labels_on(rules: [MapEntry<Text, Rule>], line: Int) -> [Text] {
+  rules.filter(entry => Int(entry.value.line) == line).map(entry => entry.key)
+}
+
+proof fn one_more_label(rules: [MapEntry<Text, Rule>], entry: MapEntry<Text, Rule>, line: Int) {
+  claim labels_on(rules + [entry], line)
+    == if Int(entry.value.line) == line {
+      labels_on(rules, line) + [entry.key]
+    } else {
+      labels_on(rules, line)
+    }
+}
+
+proof fn no_labels(rules: [MapEntry<Text, Rule>], line: Int) {
+  require every entry in rules { Int(entry.value.line) != line }
+  claim labels_on(rules, line).size == 0
+}
+
+// Two labels share a line just when one's equation is a multiple of the other's.
+pub proof fn identical_lines_merge(plane: Arrangement, one: Text, other: Text) {
+  require plane.rules.has(one), plane.rules.has(other)
+
+  spec first = plane.rules[one]
+  spec second = plane.rules[other]
+  claim (first.line == second.line) == is_same_line(first.equation, second.equation)
+
+  spec first_line = plane.mesh.lines[first.line].equation
+  spec second_line = plane.mesh.lines[second.line].equation
+  lines_are_distinct(plane.mesh, first.line, second.line)
+  if first.line == second.line {
+    same_line_is_transitive(first.equation, first_line, second.equation)
+  } else if is_same_line(first.equation, second.equation) {
+    same_line_is_transitive(first_line, first.equation, second.equation)
+    same_line_is_transitive(first_line, second.equation, second_line)
   }
 }

@@ -61,6 +61,8 @@ internal fn Equation.side_of_crossing(self, first: Equation, second: Equation) -
 }
 
 pub fn Equation.is_parallel_to(self, other: Equation) -> Bool {
+  claim result == (@a * other.b == @b * other.a)
+
   determinant(@a, @b, other.a, other.b) == 0
 }
 
@@ -92,6 +94,8 @@ fn Equation.is_greater_above(self) -> Bool {
 internal fn Equation.position_far_left(self, other: Equation) -> Position {
   // Two lines are only taken for one if their equations are multiples of each other.
   claim (result == :on) == is_same_line(self, other)
+  claim (result == :below) == starts_below(other, self)
+  claim (result == :above) == starts_below(self, other)
 
   if @is_parallel_to(other) { return @position_of_parallel(other) }
   if other.is_steeper_than(self) { :below } else { :above }
@@ -183,6 +187,24 @@ pub spec fn is_same_line(one: Equation, other: Equation) -> Bool {
     and one.b * other.c == one.c * other.b
 }
 
+// Whether one line is below another to the left of any crossing. That's the one with the greater
+// slope, -a / b, or else the lower intercept, c / b. A vertical line is below all that's on its
+// left.
+pub spec fn starts_below(low: Equation, high: Equation) -> Bool {
+  if low.b == 0 {
+    return high.b != 0 or is_less_quotient(high.c, high.a, low.c, low.a)
+  }
+
+  if high.b == 0 { return false }
+  if low.a * high.b == high.a * low.b { return is_less_quotient(low.c, low.b, high.c, high.b) }
+  is_less_quotient(low.a, low.b, high.a, high.b)
+}
+
+// Whether p / q < r / s.
+spec fn is_less_quotient(p: Int, q: Int, r: Int, s: Int) -> Bool {
+  if (q > 0) == (s > 0) { p * s < r * q } else { p * s > r * q }
+}
+
 pub spec fn side_by_sign(excess: Int) -> Side? {
   if excess < 0 { :less } else if excess > 0 { :greater } else { none }
 }
@@ -208,4 +230,36 @@ pub proof fn crossing_has_its_side(
 proof fn same_sign(excess: Int, scale: Int, scaled: Int, bottoms: Int) {
   require excess * scale == scaled * bottoms, scale != 0, bottoms > 0
   claim side_by_sign(excess) == side_by_sign(if scale < 0 { -scaled } else { scaled })
+}
+
+pub proof fn starts_below_is_transitive(low: Equation, middle: Equation, high: Equation) {
+  require starts_below(low, middle), starts_below(middle, high)
+  claim starts_below(low, high)
+
+  if low.b != 0 {
+    quotients_are_ordered(low.a, low.b, middle.a, middle.b, high.a, high.b)
+    quotients_are_ordered(low.c, low.b, middle.c, middle.b, high.c, high.b)
+  } else if high.b == 0 {
+    quotients_are_ordered(high.c, high.a, middle.c, middle.a, low.c, low.a)
+  }
+}
+
+// If p / q <= r / s <= t / u, then p / q <= t / u, and they're only equal if all three are.
+proof fn quotients_are_ordered(p: Int, q: Int, r: Int, s: Int, t: Int, u: Int) {
+  require q != 0, s != 0, u != 0
+  claim if not is_less_quotient(r, s, p, q) and not is_less_quotient(t, u, r, s) {
+    if p * s == r * q and r * u == t * s { p * u == t * q } else { is_less_quotient(p, q, t, u) }
+  }
+
+  prove (t * q - p * u) * s == (r * q - p * s) * u + (t * s - r * u) * q
+}
+
+pub proof fn same_line_is_level(one: Equation, other: Equation) {
+  require is_same_line(one, other)
+  claim not starts_below(one, other) and not starts_below(other, one)
+}
+
+pub proof fn same_line_is_transitive(one: Equation, middle: Equation, other: Equation) {
+  require is_same_line(one, middle), is_same_line(middle, other)
+  claim is_same_line(one, other)
 }

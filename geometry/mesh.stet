@@ -5,7 +5,10 @@
 // to infinity has no vertex at that end, so there's no bounding box. A new line only visits the
 // cells that it touches, which have O(n) edges in all.
 
-import ./equation { Equation, Point, Position }
+import ./equation {
+  Equation, Point, Position, is_same_line, starts_below, starts_below_is_transitive,
+  same_line_is_level,
+}
 
 pub type LineId = index of Mesh.lines
 pub type VertexId = index of Mesh.vertices
@@ -40,18 +43,82 @@ pub type Mesh {
   pub readonly far_left: List<LineId> = [],
 }
 
+// Whether `far_left` has every line once, and in order.
+pub spec fn Mesh.is_ordered(self) -> Bool {
+  @far_left.size == @lines.size
+    and every id in @far_left { Int(id) < @lines.size }
+    and every number in 0..@lines.size {
+      any id in @far_left { Int(id) == number }
+    }
+    and every high in 0..@far_left.size {
+      every low in 0..high {
+        starts_below(@lines[@far_left[low]].equation, @lines[@far_left[high]].equation)
+      }
+    }
+}
+
+// No line is there twice.
+pub proof fn lines_are_distinct(mesh: Mesh, one: LineId, other: LineId) {
+  require mesh.is_ordered(), Int(one) < mesh.lines.size, Int(other) < mesh.lines.size
+  claim is_same_line(mesh.lines[one].equation, mesh.lines[other].equation) == (one == other)
+
+  if is_same_line(mesh.lines[one].equation, mesh.lines[other].equation) {
+    same_line_is_level(mesh.lines[one].equation, mesh.lines[other].equation)
+  }
+}
+
 pub fn Mesh.new() -> Mesh { Mesh {} }
 
 // Adds a line unless it's already there, and returns its id either way.
 pub fn Mesh.add(edit self, equation: Equation) -> LineId {
+  proved require @is_ordered()
+  claim @is_ordered()
+  claim Int(result) < @lines.size and is_same_line(@lines[result].equation, equation)
+  claim identical(self, old self) or @has_new_line(old self, result, equation)
+
   rank = @far_left.partition_point(id => equation.position_far_left(id.equation) == :below)
   if @far_left.get(rank) is some(id) and equation.position_far_left(id.equation) == :on {
     return id
   }
 
+  prove every low in 0..rank { starts_below(@lines[@far_left[low]].equation, equation) } by {
+    if low < rank - 1 {
+      starts_below_is_transitive(
+        @lines[@far_left[low]].equation,
+        @lines[@far_left[rank - 1]].equation,
+        equation,
+      )
+    }
+  }
+
+  prove every high in rank..@far_left.size {
+    starts_below(equation, @lines[@far_left[high]].equation)
+  } by {
+    if high > rank {
+      starts_below_is_transitive(
+        equation,
+        @lines[@far_left[rank]].equation,
+        @lines[@far_left[high]].equation,
+      )
+    }
+  }
+
   line = @thread(equation, @first_entry(rank))
   @far_left.insert(rank, line)
   line
+}
+
+// Whether the mesh has gained just this line.
+pub spec fn Mesh.has_new_line(self, before: Mesh, line: LineId, equation: Equation) -> Bool {
+  @keeps_ids_of(before)
+    and Int(line) == before.lines.size
+    and @lines.size == before.lines.size + 1
+    and @lines[line].equation == equation
+}
+
+// Whether each line and vertex of an earlier mesh still has the same id.
+pub spec fn Mesh.keeps_ids_of(self, before: Mesh) -> Bool {
+  before.lines.is_prefix_of(@lines) and before.vertices.is_prefix_of(@vertices)
 }
 
 // Where a new line comes into a cell: at the tail of the half that has this place in its boundary.
@@ -73,11 +140,20 @@ fn Mesh.first_entry(self, rank: Size) -> Entry {
 
 // Follows a new line from left to right, and splits each cell that it passes through.
 fn Mesh.thread(edit self, equation: Equation, first_entry: Entry) -> LineId {
+  claim @has_new_line(old self, result, equation)
+
   line = LineId(@lines.size)
   var entry = first_entry, start: VertexId? = none
 
   // allow(may-not-terminate): each pass moves right to another vertex on the new line.
   loop {
+    invariant (old @vertices).is_prefix_of(@vertices)
+    invariant if start is none {
+      @lines == old @lines
+    } else {
+      @has_new_line(old self, line, equation)
+    }
+
     cell = entry.cell
     @cells[cell].boundary.rotate_left(entry.at)
     exit = @make_exit(cell, line, equation)
@@ -95,6 +171,8 @@ fn Mesh.thread(edit self, equation: Equation, first_entry: Entry) -> LineId {
 // The cell's boundary begins at the entry, so it runs below the line until the exit. If that's in
 // the middle of an edge, the edge is split.
 fn Mesh.make_exit(edit self, cell: CellId, line: LineId, equation: Equation) -> Exit {
+  claim (old @vertices).is_prefix_of(@vertices)
+
   for at in 0..cell.boundary.size {
     half = cell.boundary[at]
     if @tail(half) is none and @heading(half.twin(), equation) == :above {
