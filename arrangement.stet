@@ -77,6 +77,7 @@ pub type Arrangement {
   labels_by_line: List<List<Text>>,
   mesh: Mesh,
 }
+  claim @mesh.is_linked(@mesh.lines.size)
   claim @mesh.is_ordered() and @labels_by_line.size == @mesh.lines.size
 
   // A rule's line is the one that its equation describes.
@@ -200,6 +201,7 @@ pub fn Arrangement.edges(self) -> List<Edge> {
 
 pub fn Arrangement.cell(self, id: CellId) -> Cell {
   claim result.id == id and @is_pattern_of(result.sides, result.sample)
+  claim every edge: EdgeId { result.edges.has(edge) == @touches(id, edge) }
 
   boundary = @mesh.boundary(id)
   sample = @sample(id)
@@ -260,6 +262,13 @@ pub fn Arrangement.locate(self, point: Point) -> Place { walk.locate(@mesh, poin
 
 // Returns a step across each of a cell's edges, in the order of its `edges`.
 pub fn Arrangement.neighbors(self, id: CellId) -> List<Step> {
+  claim every step in result { @is_step_from(id, step) }
+  claim every edge: EdgeId {
+    if @touches(id, edge) {
+      any step in result { step.edge == edge }
+    }
+  }
+
   @mesh.boundary(id).map(half => @step_across(half))
 }
 
@@ -306,6 +315,20 @@ pub spec fn Arrangement.is_pattern_of(self, sides: [Side], point: Point) -> Bool
       rule.equation.excess(point) > 0
     }
   }
+}
+
+// Whether an edge has the cell above or below it.
+pub spec fn Arrangement.touches(self, cell: CellId, edge: EdgeId) -> Bool {
+  @mesh.has_on_left(Half { edge, is_forward: true }, Int(cell))
+    or @mesh.has_on_left(Half { edge, is_forward: false }, Int(cell))
+}
+
+// Whether a step goes across one of this cell's edges, into the cell on its other side.
+pub spec fn Arrangement.is_step_from(self, cell: CellId, step: Step) -> Bool {
+  @mesh.edges.get(Int(step.edge)) is some(edge)
+    and edge.line == step.line
+    and ((edge.above == cell and edge.below == step.cell)
+      or (edge.below == cell and edge.above == step.cell))
 }
 
 // The labels of the rules that are on a line, in order.

@@ -57,6 +57,27 @@ pub spec fn Mesh.is_ordered(self) -> Bool {
     }
 }
 
+// Whether the cells and the edges agree about which of them touch, and each edge is on one of the
+// first `line_count` lines.
+pub spec fn Mesh.is_linked(self, line_count: Int) -> Bool {
+  @cells.size > 0
+    and every edge in @edges {
+      Int(edge.line) < line_count
+        and Int(edge.above) < @cells.size
+        and Int(edge.below) < @cells.size
+    }
+    and every number, cell in @cells {
+      every half: Half {
+        cell.boundary.count_of(half) == if @has_on_left(half, number) { 1 } else { 0 }
+      }
+    }
+}
+
+pub spec fn Mesh.has_on_left(self, half: Half, cell: Int) -> Bool {
+  @edges.get(Int(half.edge)) is some(edge)
+    and Int(if half.is_forward { edge.above } else { edge.below }) == cell
+}
+
 // No line is there twice.
 pub proof fn lines_are_distinct(mesh: Mesh, one: LineId, other: LineId) {
   require mesh.is_ordered(), Int(one) < mesh.lines.size, Int(other) < mesh.lines.size
@@ -71,8 +92,8 @@ pub fn Mesh.new() -> Mesh { Mesh {} }
 
 // Adds a line unless it's already there, and returns its id either way.
 pub fn Mesh.add(edit self, equation: Equation) -> LineId {
-  proved require @is_ordered()
-  claim @is_ordered()
+  proved require @is_ordered() and @is_linked(@lines.size)
+  claim @is_ordered() and @is_linked(@lines.size)
   claim Int(result) < @lines.size and is_same_line(@lines[result].equation, equation)
   claim identical(self, old self) or @has_new_line(old self, result, equation)
 
@@ -140,6 +161,8 @@ fn Mesh.first_entry(self, rank: Size) -> Entry {
 
 // Follows a new line from left to right, and splits each cell that it passes through.
 fn Mesh.thread(edit self, equation: Equation, first_entry: Entry) -> LineId {
+  proved require @is_linked(@lines.size)
+  claim @is_linked(@lines.size)
   claim @has_new_line(old self, result, equation)
 
   line = LineId(@lines.size)
@@ -147,6 +170,7 @@ fn Mesh.thread(edit self, equation: Equation, first_entry: Entry) -> LineId {
 
   // allow(may-not-terminate): each pass moves right to another vertex on the new line.
   loop {
+    invariant @is_linked(@lines.size)
     invariant (old @vertices).is_prefix_of(@vertices)
     invariant if start is none {
       @lines == old @lines
@@ -171,6 +195,8 @@ fn Mesh.thread(edit self, equation: Equation, first_entry: Entry) -> LineId {
 // The cell's boundary begins at the entry, so it runs below the line until the exit. If that's in
 // the middle of an edge, the edge is split.
 fn Mesh.make_exit(edit self, cell: CellId, line: LineId, equation: Equation) -> Exit {
+  proved require @is_linked(@lines.size)
+  claim @is_linked(@lines.size)
   claim (old @vertices).is_prefix_of(@vertices)
 
   for at in 0..cell.boundary.size {
@@ -204,6 +230,10 @@ fn Mesh.next_entry(self, arriving: Half, equation: Equation) -> Entry {
 
 // Cuts an edge where a line crosses it, and returns the new vertex.
 fn Mesh.split_edge(edit self, left: EdgeId, crossing: LineId) -> VertexId {
+  proved require @is_linked(@lines.size)
+  claim @is_linked(@lines.size)
+  claim (old @vertices).is_prefix_of(@vertices)
+
   (vertex, right) = (VertexId(@vertices.size), EdgeId(@edges.size))
   whole = @edges[left]
   @vertices.push(Vertex { first: whole.line, second: crossing, leaving: right })
@@ -219,11 +249,19 @@ fn Mesh.split_edge(edit self, left: EdgeId, crossing: LineId) -> VertexId {
 
 // Cuts a cell along a new edge, and returns that edge. The part below keeps the cell's id.
 fn Mesh.split_cell(edit self, below: CellId, line: LineId, start: VertexId?, exit: Exit) -> EdgeId {
+  proved require @is_linked(Int(line) + 1)
+  claim @is_linked(Int(line) + 1)
+
   (edge, above) = (EdgeId(@edges.size), CellId(@cells.size))
   @edges.push(Edge { line, start, end: exit.vertex, above, below })
 
   var boundary = @cells[below].boundary.split_off(exit.halves_below)
-  for half in boundary {
+  spec before = @edges
+  for at, half in boundary {
+    invariant @edges.size == before.size and every number, each in @edges {
+      each == with_cell(before[number], EdgeId(number), boundary[..at], above)
+    }
+
     if half.is_forward { @edges[half.edge].above = above } else { @edges[half.edge].below = above }
   }
 
@@ -231,6 +269,15 @@ fn Mesh.split_cell(edit self, below: CellId, line: LineId, start: VertexId?, exi
   @cells.push(Cell { boundary })
   @cells[below].boundary.push(Half { edge, is_forward: false })
   edge
+}
+
+// The edge, once a cell has been given those of its halves that are in the list.
+spec fn with_cell(edge: Edge, id: EdgeId, halves: [Half], cell: CellId) -> Edge {
+  Edge {
+    ..edge,
+    above: if halves.has(Half { edge: id, is_forward: true }) { cell } else { edge.above },
+    below: if halves.has(Half { edge: id, is_forward: false }) { cell } else { edge.below },
+  }
 }
 
 fn Mesh.position_of_head(self, half: Half, equation: Equation) -> Position {
@@ -276,6 +323,8 @@ fn Mesh.entry_at(self, half: Half) -> Entry {
 
 // Returns a cell's boundary, beginning with a half that comes in from infinity if there is one.
 pub fn Mesh.boundary(self, cell: CellId) -> List<Half> {
+  claim Int(cell) < @cells.size and is_permutation(result, @cells[cell].boundary)
+
   var halves = copy cell.boundary
   if halves.find_where(half => @tail(half) is none) is some(at) { halves.rotate_left(at) }
   halves
