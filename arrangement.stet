@@ -5,7 +5,7 @@
 
 pub module
 
-import ./geometry/equation { is_same_line, same_line_is_transitive }
+import ./geometry/equation { is_same_line, same_line_is_transitive, side_by_sign }
 import ./geometry/fraction
 import ./geometry/level { trace_level }
 import ./geometry/mesh { Half, Mesh, lines_are_distinct }
@@ -201,6 +201,7 @@ pub fn Arrangement.edges(self) -> List<Edge> {
 
 pub fn Arrangement.cell(self, id: CellId) -> Cell {
   claim result.id == id and @is_pattern_of(result.sides, result.sample)
+  claim result.sample == @sample(id) and @is_within(id, result.sample)
   claim every edge: EdgeId { result.edges.has(edge) == @touches(id, edge) }
 
   boundary = @mesh.boundary(id)
@@ -217,17 +218,30 @@ pub fn Arrangement.cell(self, id: CellId) -> Cell {
 // n lines make up to about n²/2 cells, each with n sides. If that's too much to hold at once, ask
 // for one cell at a time.
 pub fn Arrangement.cells(self) -> List<Cell> {
-  claim result.size == @cell_count()
-  claim every cell in result { @is_pattern_of(cell.sides, cell.sample) }
+  claim result.size == @mesh.cells.size
+  claim every number, cell in result {
+    Int(cell.id) == number
+      and @is_pattern_of(cell.sides, cell.sample)
+      and @is_within(cell.id, cell.sample)
+  }
 
   List.filled_by(@cell_count(), number => @cell(CellId(number)))
 }
 
 // Returns the simplest point in a cell, without working out its sides.
-pub fn Arrangement.sample(self, id: CellId) -> Point { sample_point(@mesh, id) }
+pub fn Arrangement.sample(self, id: CellId) -> Point {
+  claim @is_within(id, result)
+
+  sample_point(@mesh, id)
+}
 
 // Returns a cell's side of one rule.
 pub fn Arrangement.side(self, id: CellId, label: Str) -> Side fails UnknownLabel {
+  claim fails == not @rules.has(label)
+  claim if succeeds {
+    side_by_sign(@rules[label].equation.excess(@sample(id))) == result
+  }
+
   @rule(label).equation.side_of(@sample(id)) else panic("a cell's sample point isn't on a line")
 }
 
@@ -314,6 +328,14 @@ pub spec fn Arrangement.is_pattern_of(self, sides: [Side], point: Point) -> Bool
     } else {
       rule.equation.excess(point) > 0
     }
+  }
+}
+
+// Whether the point is strictly above each edge that has the cell above it, and strictly below each
+// that has it below.
+pub spec fn Arrangement.is_within(self, cell: CellId, point: Point) -> Bool {
+  every half: Half {
+    if @mesh.has_on_left(half, Int(cell)) { @mesh.is_left_of(half, point) }
   }
 }
 

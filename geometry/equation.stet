@@ -1,7 +1,7 @@
 // Lines as equations, and exact tests of where a point is.
 
 import big { Integer }
-import ./fraction { Fraction }
+import ./fraction { Fraction, precedes }
 
 pub data Point { x: Fraction, y: Fraction }
 
@@ -70,7 +70,8 @@ pub fn Equation.is_vertical(self) -> Bool { @b == 0 }
 
 // Returns the line's y at this x, or none if it's vertical.
 pub fn Equation.height_at(self, x: Fraction) -> Fraction? {
-  claim if result is some(y) { @excess(Point { x, y }) == 0 } else { @b == 0 }
+  claim (result is none) == (@b == 0)
+  claim if result is some(y) { @excess(Point { x, y }) == 0 }
 
   if @is_vertical() { return none }
   rest = x.denominator.mul_int(@c).sub(x.numerator.mul_int(@a))
@@ -187,6 +188,13 @@ pub spec fn is_same_line(one: Equation, other: Equation) -> Bool {
     and one.b * other.c == one.c * other.b
 }
 
+// Where the point is, in exact arithmetic. The excess grows with y if b is positive, and with x if
+// a is.
+internal spec fn Equation.position_of(self, point: Point) -> Position {
+  rise = if @b > 0 or (@b == 0 and @a < 0) { @excess(point) } else { -@excess(point) }
+  if rise > 0 { :above } else if rise < 0 { :below } else { :on }
+}
+
 // Whether one line is below another to the left of any crossing. That's the one with the greater
 // slope, -a / b, or else the lower intercept, c / b. A vertical line is below all that's on its
 // left.
@@ -262,4 +270,26 @@ pub proof fn same_line_is_level(one: Equation, other: Equation) {
 pub proof fn same_line_is_transitive(one: Equation, middle: Equation, other: Equation) {
   require is_same_line(one, middle), is_same_line(middle, other)
   claim is_same_line(one, other)
+}
+
+// A point is above a line if it's higher than the line is at its x.
+internal proof fn position_by_height(line: Equation, point: Point, height: Fraction) {
+  require line.b != 0, line.excess(Point { x: point.x, y: height }) == 0
+  claim (line.position_of(point) == :above) == precedes(height, point.y)
+  claim (line.position_of(point) == :below) == precedes(point.y, height)
+
+  spec gap = point.y.top() * height.bottom() - height.top() * point.y.bottom()
+  prove line.excess(point) * height.bottom() == line.b * point.x.bottom() * gap
+  same_sign(gap, line.b * point.x.bottom(), line.excess(point), height.bottom())
+}
+
+// A point is above a vertical line if it's to the left.
+internal proof fn position_by_x(line: Equation, point: Point, x: Fraction) {
+  require line.b == 0, x.top() * line.a == line.c * x.bottom()
+  claim (line.position_of(point) == :above) == precedes(point.x, x)
+  claim (line.position_of(point) == :below) == precedes(x, point.x)
+
+  spec gap = point.x.top() * x.bottom() - x.top() * point.x.bottom()
+  prove line.excess(point) * x.bottom() == line.a * point.y.bottom() * gap
+  same_sign(gap, line.a * point.y.bottom(), line.excess(point), x.bottom())
 }

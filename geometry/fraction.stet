@@ -57,6 +57,30 @@ pub spec fn precedes(low: Fraction, high: Fraction) -> Bool {
   low.top() * high.bottom() < high.top() * low.bottom()
 }
 
+// The fractions that are strictly between two bounds. A bound that's none is no bound.
+pub data Span { low: Fraction? = none, high: Fraction? = none }
+
+pub spec fn Span.has(self, value: Fraction) -> Bool {
+  (@low is not some(low) or precedes(low, value))
+    and (@high is not some(high) or precedes(value, high))
+}
+
+pub fn Span.keep_above(edit self, take bound: Fraction) {
+  claim every value: Fraction {
+    @has(value) == ((old self).has(value) and precedes(bound, value))
+  }
+
+  if @low is not some(low) or low.is_less_than(bound) { @low = bound }
+}
+
+pub fn Span.keep_below(edit self, take bound: Fraction) {
+  claim every value: Fraction {
+    @has(value) == ((old self).has(value) and precedes(value, bound))
+  }
+
+  if @high is not some(high) or bound.is_less_than(high) { @high = bound }
+}
+
 // Any fraction at all, for claims about every one. It needn't be in lowest terms.
 pub spec data Ratio { top: Int, bottom: Int }
 
@@ -66,14 +90,11 @@ pub spec fn Ratio.is_between(self, low: Fraction?, high: Fraction?) -> Bool {
     and (high is not some(to) or @top * to.bottom() < to.top() * @bottom)
 }
 
-// Whether the fraction is strictly between the bounds, and no other there has a smaller
-// denominator, or a numerator that's nearer to 0.
-pub spec fn Fraction.is_simplest_between(self, low: Fraction?, high: Fraction?) -> Bool {
-  Ratio { top: @top(), bottom: @bottom() }.is_between(low, high) and every other: Ratio {
-    if other.is_between(low, high) {
-      @bottom() <= other.bottom and @top().abs() <= other.top.abs()
-    }
-  }
+internal spec fn Fraction.ratio(self) -> Ratio { Ratio { top: @top(), bottom: @bottom() } }
+
+// Whether the other has neither a smaller denominator nor a numerator that's nearer to 0.
+internal spec fn Fraction.is_as_simple_as(self, other: Ratio) -> Bool {
+  @bottom() <= other.bottom and @top().abs() <= other.top.abs()
 }
 
 // Returns the fraction with the smallest denominator that's strictly between the bounds, or the
@@ -82,7 +103,9 @@ pub fn simplest_between(low: Fraction?, high: Fraction?) -> Fraction {
   require if low is some(from) and high is some(to) { from.is_less_than(to) }
   claim if low is some(bound) { precedes(bound, result) }
   claim if high is some(bound) { precedes(result, bound) }
-  claim result.is_simplest_between(low, high)
+  claim every other: Ratio {
+    if other.is_between(low, high) { result.is_as_simple_as(other) }
+  }
 
   zero = Fraction { numerator: Integer.from_int(0), denominator: Integer.from_int(1) }
   if low is some(bound) and not bound.is_less_than(zero) { return simplest_above(bound, high) }
@@ -110,9 +133,7 @@ fn simplest_above(low: Fraction, high: Fraction?) -> Fraction {
   claim precedes(low, result) and result.top() > 0
   claim if high is some(bound) { precedes(result, bound) }
   claim every other: Ratio {
-    if other.is_between(low, high) {
-      result.bottom() <= other.bottom and result.top() <= other.top
-    }
+    if other.is_between(low, high) { result.is_as_simple_as(other) }
   }
 
   claim terminates
@@ -152,9 +173,7 @@ fn simplest_above(low: Fraction, high: Fraction?) -> Fraction {
   // The same step takes any other fraction between the bounds to one that's no simpler than
   // `inner`.
   prove every other: Ratio {
-    if other.is_between(low, high) {
-      simplest.bottom() <= other.bottom and simplest.top() <= other.top
-    }
+    if other.is_between(low, high) { simplest.is_as_simple_as(other) }
   } by {
     spec inverted = Ratio { top: other.bottom, bottom: other.top - whole.value() * other.bottom }
     prove inverted.is_between(inner_low, inner_high)

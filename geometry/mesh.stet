@@ -78,6 +78,22 @@ pub spec fn Mesh.has_on_left(self, half: Half, cell: Int) -> Bool {
     and Int(if half.is_forward { edge.above } else { edge.below }) == cell
 }
 
+// Where a point is in relation to an edge's line.
+internal spec fn Mesh.position_of(self, edge: EdgeId, point: Point) -> Position? {
+  line = try @lines.get(Int((try @edges.get(Int(edge))).line))
+  line.equation.position_of(point)
+}
+
+// Whether a point is strictly on the side of a half's line that its cell is on.
+pub spec fn Mesh.is_left_of(self, half: Half, point: Point) -> Bool {
+  @position_of(half.edge, point) == if half.is_forward { :above } else { :below }
+}
+
+// Whether a point is strictly within all of a cell's edges.
+pub spec fn Mesh.is_inside(self, cell: CellId, point: Point) -> Bool {
+  Int(cell) < @cells.size and every half in @cells[cell].boundary { @is_left_of(half, point) }
+}
+
 // No line is there twice.
 pub proof fn lines_are_distinct(mesh: Mesh, one: LineId, other: LineId) {
   require mesh.is_ordered(), Int(one) < mesh.lines.size, Int(other) < mesh.lines.size
@@ -323,7 +339,8 @@ fn Mesh.entry_at(self, half: Half) -> Entry {
 
 // Returns a cell's boundary, beginning with a half that comes in from infinity if there is one.
 pub fn Mesh.boundary(self, cell: CellId) -> List<Half> {
-  claim Int(cell) < @cells.size and is_permutation(result, @cells[cell].boundary)
+  proved require @is_linked(@lines.size)
+  claim every half: Half { result.has(half) == @has_on_left(half, Int(cell)) }
 
   var halves = copy cell.boundary
   if halves.find_where(half => @tail(half) is none) is some(at) { halves.rotate_left(at) }
