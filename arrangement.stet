@@ -248,6 +248,8 @@ pub fn Arrangement.side(self, id: CellId, label: Str) -> Side fails UnknownLabel
 // Returns the cells that are on all these sides, in order of id. If there are none, these outcomes
 // can't occur together.
 pub fn Arrangement.cells_where(self, outcomes: [(Str, Side)]) -> List<CellId> fails UnknownLabel {
+  claim fails == outcomes.any(((label, _)) => not @rules.has(label))
+
   conditions = outcomes.map(((label, side)) => {
     rule = @rule(label)
     walk.Condition { line: rule.line, equation: rule.equation, side }
@@ -272,7 +274,12 @@ pub fn Arrangement.sides_at(self, point: Point) -> List<Side>? {
 }
 
 // Returns the cell, edge or vertex that a point is in.
-pub fn Arrangement.locate(self, point: Point) -> Place { walk.locate(@mesh, point) }
+pub fn Arrangement.locate(self, point: Point) -> Place {
+  claim if result is :cell(id) { @is_within(id, point) }
+  claim if result is :edge(id) { @mesh.is_on_edge(id, point) }
+
+  walk.locate(@mesh, point)
+}
 
 // Returns a step across each of a cell's edges, in the order of its `edges`.
 pub fn Arrangement.neighbors(self, id: CellId) -> List<Step> {
@@ -289,6 +296,18 @@ pub fn Arrangement.neighbors(self, id: CellId) -> List<Step> {
 // Returns a shortest way from one cell to another. It crosses each line between them once, and no
 // other.
 pub fn Arrangement.path(self, start: CellId, goal: CellId) -> List<Step> {
+  claim every at, step in result {
+    @is_step_from(if at == 0 { start } else { result[at - 1].cell }, step)
+  }
+
+  // Each step is to the goal's side of its line, and no such step is left at the end.
+  claim every step in result { @leads_toward(step, @sample(goal)) }
+  claim every step: Step {
+    if @is_step_from(result.last()?.cell else start, step) {
+      not @leads_toward(step, @sample(goal))
+    }
+  }
+
   walk.walk_toward(@mesh, start, @sample(goal)).map(half => @step_across(half))
 }
 
@@ -353,6 +372,16 @@ pub spec fn Arrangement.is_step_from(self, cell: CellId, step: Step) -> Bool {
       or (edge.below == cell and edge.above == step.cell))
 }
 
+// Whether a step arrives on the side of its edge that the point is on.
+pub spec fn Arrangement.leads_toward(self, step: Step, point: Point) -> Bool {
+  any half in [
+    Half { edge: step.edge, is_forward: true },
+    Half { edge: step.edge, is_forward: false },
+  ] {
+    @mesh.has_on_left(half, Int(step.cell)) and @mesh.is_left_of(half, point)
+  }
+}
+
 // The labels of the rules that are on a line, in order.
 pub spec fn labels_on(rules: [MapEntry<Text, Rule>], line: Int) -> [Text] {
   rules.filter(entry => Int(entry.value.line) == line).map(entry => entry.key)
@@ -389,4 +418,26 @@ pub proof fn identical_lines_merge(plane: Arrangement, one: Text, other: Text) {
     same_line_is_transitive(first_line, first.equation, second.equation)
     same_line_is_transitive(first_line, second.equation, second_line)
   }
+}
+
+// Points within neighboring cells, such as their samples, are on different sides of each rule on
+// the line between them.
+pub proof fn a_step_changes_sides(
+  plane: Arrangement,
+  cell: CellId,
+  step: Step,
+  rule: Rule,
+  here: Point,
+  there: Point,
+) {
+  require plane.is_step_from(cell, step), plane.rules.values().has(rule), rule.line == step.line
+  require plane.is_within(cell, here), plane.is_within(step.cell, there)
+  claim side_by_sign(rule.equation.excess(here)) != side_by_sign(rule.equation.excess(there))
+
+  spec is_going_down = plane.mesh.edges[step.edge].above == cell
+  spec above = if is_going_down { here } else { there }
+  spec below = if is_going_down { there } else { here }
+  prove plane.mesh.is_left_of(Half { edge: step.edge, is_forward: true }, above)
+  prove plane.mesh.is_left_of(Half { edge: step.edge, is_forward: false }, below)
+  equation.line_separates(plane.mesh.lines[step.line].equation, rule.equation, above, below)
 }

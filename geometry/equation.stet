@@ -293,3 +293,33 @@ internal proof fn position_by_x(line: Equation, point: Point, x: Fraction) {
   prove line.excess(point) * x.bottom() == line.a * point.y.bottom() * gap
   same_sign(gap, line.a * point.y.bottom(), line.excess(point), x.bottom())
 }
+
+// Two points on either side of a line have different sides of any equation for it.
+pub proof fn line_separates(line: Equation, rule: Equation, above: Point, below: Point) {
+  require is_same_line(line, rule),
+    line.position_of(above) == :above,
+    line.position_of(below) == :below
+  claim side_by_sign(rule.excess(above)) != side_by_sign(rule.excess(below))
+
+  same_position(line, rule, above)
+  same_position(line, rule, below)
+}
+
+proof fn same_position(one: Equation, other: Equation, point: Point) {
+  require is_same_line(one, other)
+  claim one.position_of(point) == other.position_of(point)
+
+  prove one.excess(point) * other.a == other.excess(point) * one.a
+  prove one.excess(point) * other.b == other.excess(point) * one.b
+
+  if one.b != 0 {
+    same_product_sign(one.excess(point), other.b, other.excess(point), one.b)
+  } else {
+    same_product_sign(one.excess(point), other.a, other.excess(point), one.a)
+  }
+}
+
+proof fn same_product_sign(p: Int, q: Int, r: Int, s: Int) {
+  require p * q == r * s, q != 0, s != 0
+  claim side_by_sign(p) == side_by_sign(if (q > 0) == (s > 0) { r } else { -r })
+}

@@ -94,6 +94,16 @@ pub spec fn Mesh.is_inside(self, cell: CellId, point: Point) -> Bool {
   Int(cell) < @cells.size and every half in @cells[cell].boundary { @is_left_of(half, point) }
 }
 
+// Whether a point is on an edge's line, and strictly within the other edges of one of its cells.
+pub spec fn Mesh.is_on_edge(self, id: EdgeId, point: Point) -> Bool {
+  @position_of(id, point) == :on
+    and @edges.get(Int(id)) is some(edge)
+    and any cell in [edge.above, edge.below] {
+      Int(cell) < @cells.size
+        and every half in @cells[cell].boundary { half.edge == id or @is_left_of(half, point) }
+    }
+}
+
 // No line is there twice.
 pub proof fn lines_are_distinct(mesh: Mesh, one: LineId, other: LineId) {
   require mesh.is_ordered(), Int(one) < mesh.lines.size, Int(other) < mesh.lines.size

@@ -9,10 +9,20 @@ pub type Place = cell(CellId) | edge(EdgeId) | vertex(VertexId)
 // Returns the halves to cross, in order, to reach a cell that has the point inside it or on its
 // boundary.
 pub fn walk_toward(mesh: Mesh, start: CellId, target: Point) -> List<Half> {
+  proved require mesh.is_linked(mesh.lines.size)
+  claim is_walk_toward(mesh, start, result, target)
+  claim every half: Half {
+    if mesh.has_on_left(half, Int(end_of(mesh, start, result))) {
+      not mesh.is_left_of(half.twin(), target)
+    }
+  }
+
   var crossed = List<Half>(), cell = start
 
   // allow(may-not-terminate): each step leaves one line fewer between the cell and the target.
   loop {
+    invariant cell == end_of(mesh, start, crossed) and is_walk_toward(mesh, start, crossed, target)
+
     half = mesh.cells[cell].boundary.first_where(each => is_beyond(mesh, each, target)) else break
     crossed.push(half)
     cell = mesh.cell_of(half.twin())
@@ -21,12 +31,34 @@ pub fn walk_toward(mesh: Mesh, start: CellId, target: Point) -> List<Half> {
   crossed
 }
 
+// Whether each half leads out of the cell that the walk has reached, to the target's side of it.
+pub spec fn is_walk_toward(mesh: Mesh, start: CellId, crossed: [Half], target: Point) -> Bool {
+  every at, half in crossed {
+    mesh.has_on_left(half, Int(end_of(mesh, start, crossed[..at])))
+      and mesh.is_left_of(half.twin(), target)
+  }
+}
+
+pub spec fn end_of(mesh: Mesh, start: CellId, crossed: [Half]) -> CellId {
+  half = crossed.last() else return start
+  edge = mesh.edges.get(Int(half.edge)) else return start
+  if half.is_forward { edge.below } else { edge.above }
+}
+
 pub fn locate(mesh: Mesh, point: Point) -> Place {
+  proved require mesh.is_linked(mesh.lines.size)
+  claim if result is :cell(id) { mesh.is_inside(id, point) }
+  claim if result is :edge(id) { mesh.is_on_edge(id, point) }
+
   crossed = walk_toward(mesh, bottom_cell, point)
   cell = if crossed.last() is some(half) { mesh.cell_of(half.twin()) } else { bottom_cell }
   match mesh.cells[cell].boundary.filter(half => position(mesh, half, point) == :on) {
     [] => :cell(cell)
-    [half] => :edge(half.edge)
+    [half] => {
+      prove mesh.has_on_left(half, Int(cell)) and mesh.position_of(half.edge, point) == :on
+      prove every each in mesh.cells[cell].boundary { each == half or mesh.is_left_of(each, point) }
+      :edge(half.edge)
+    }
     [one, other] => {
       // They meet at the head of whichever comes first around the cell.
       if mesh.head(one) is some(vertex) and mesh.tail(other) == vertex { return :vertex(vertex) }
@@ -72,6 +104,8 @@ fn is_beyond(mesh: Mesh, half: Half, point: Point) -> Bool {
 }
 
 fn position(mesh: Mesh, half: Half, point: Point) -> Position {
+  claim mesh.position_of(half.edge, point) == result
+
   equation = mesh.equation_of(half.edge)
   equation.position(equation.side_of(point))
 }
