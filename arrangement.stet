@@ -7,7 +7,7 @@ pub module
 
 import ./geometry/equation { is_same_line, same_line_is_transitive, side_by_sign }
 import ./geometry/fraction
-import ./geometry/level { trace_level }
+import ./geometry/level { is_chain, trace_level }
 import ./geometry/mesh { Half, Mesh, lines_are_distinct }
 import ./geometry/sample { sample_point }
 import ./geometry/walk
@@ -318,11 +318,15 @@ fn Arrangement.step_across(self, half: Half) -> Step {
 // Returns the chain that follows the kth lowest line from left to right, or none unless k is from 1
 // to `rank_count`. Each piece is on a different line from the one before.
 pub fn Arrangement.level(self, k: Int, counting: Counting = :lines) -> List<Piece>? {
+  claim if result is some(pieces) { is_chain(pieces) }
+
   trace_level(@mesh, k, line => @ranks_of(line, counting))
 }
 
 // Returns the middle level, or the lower of the middle two. It's none if no line has a rank.
 pub fn Arrangement.median(self, counting: Counting = :lines) -> List<Piece>? {
+  claim if result is some(pieces) { is_chain(pieces) }
+
   @level(@rank_count(counting).ceil_div(2), counting)
 }
 

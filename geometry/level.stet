@@ -6,9 +6,23 @@ import ./mesh { EdgeId, LineId, Mesh }
 // A straight stretch of a chain, along these edges of one line. An end that's none is at infinity.
 pub data Piece { line: LineId, start: Point?, end: Point?, edges: List<EdgeId> }
 
+// Whether the pieces run from infinity to infinity, each taking over where another line's ends.
+pub spec fn is_chain(pieces: [Piece]) -> Bool {
+  pieces.size > 0
+    and pieces[0].start is none
+    and pieces[pieces.size - 1].end is none
+    and every at in 1..pieces.size {
+      pieces[at].start is not none
+        and identical(pieces[at].start, pieces[at - 1].end)
+        and pieces[at].line != pieces[at - 1].line
+    }
+}
+
 // Returns the chain of a rank, where the lowest is 1, or none if there's no such rank. `weight`
 // says how many ranks a line takes up, and has to be 0 for a vertical one.
 pub fn trace_level(mesh: Mesh, rank: Int, weight: fn(LineId) -> Size) -> List<Piece>? {
+  claim if result is some(pieces) { is_chain(pieces) }
+
   if rank < 1 { return none }
 
   // `depth` is the rank that's wanted among those of the current line.
@@ -20,6 +34,8 @@ pub fn trace_level(mesh: Mesh, rank: Int, weight: fn(LineId) -> Size) -> List<Pi
 
   // allow(may-not-terminate): each pass moves right to another vertex.
   while mesh.edges[edge].end is some(vertex) {
+    invariant is_chain(pieces) and pieces[pieces.size - 1].line == mesh.edges.get(Int(edge))?.line
+
     // The lines through a vertex share the same ranks on both sides of it, in reverse order. So
     // those that were below the current line are those that leave above it.
     line = mesh.line_of(edge)

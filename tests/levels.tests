@@ -80,3 +80,16 @@ test "a level is unbroken, and its pieces end where it turns" (figure: Figure, c
     }
   }
 }
+
+test "each rank has a level, and the median is the lower middle one" (
+  figure: Figure,
+  counting: Counting,
+) {
+  plane = arrange(figure.at_each_scale())
+  count = plane.rank_count(counting)
+  for k in -1..=count + 2 {
+    expect (plane.level(k, counting) is not none) == (1 <= k <= count)
+  }
+
+  expect plane.median(counting) == plane.level(count - count / 2, counting)
+}
