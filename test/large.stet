@@ -1,15 +1,18 @@
 // Builds large arrangements of several kinds, checks them and says how long each part took.
 
-import arrangement { Arrangement, CellId }
+import arrangement { Arrangement, CellId, EdgeId }
 import random
 
 const line_count = 1000
 
+// Reading every pattern takes time in the cube of the lines, so that's done with fewer.
+const pattern_line_count = 150
+
 type Kind = scattered | wide | crowded | tangents | pencil | parallel
 
-fn build(kind: Kind) -> Arrangement {
+fn build(kind: Kind, count: Int) -> Arrangement {
   var plane = Arrangement(), rng = random.new(1)
-  for n in 1..=line_count {
+  for n in 1..=count {
     (a, b, c) = match kind {
       :scattered => (draw(edit rng, 1_000_000), 1 + rng.below(1_000_000), draw(edit rng, 1_000_000))
       :wide => (draw(edit rng, 1 << 61), 1 + rng.below(1 << 61), draw(edit rng, 1 << 61))
@@ -37,6 +40,12 @@ fn check_counts(plane: Arrangement) {
   expected = 1 + plane.line_count() + vertices.sum(vertex => vertex.lines.size - 1)
   check(plane.cell_count() == expected, "the cells are as many as the vertices imply")
   check(Set.of(vertices.map(vertex => vertex.point)).size == vertices.size, "vertices are distinct")
+
+  // Every two lines that cross are counted once from each side.
+  equations = plane.lines().map(line => line.equation)
+  crossing = equations.sum(one => equations.count(other => not one.is_parallel_to(other)))
+  meeting = vertices.sum(vertex => vertex.lines.size * (vertex.lines.size - 1))
+  check(meeting == crossing, "every two lines that cross have a vertex")
 }
 
 fn check_samples(plane: Arrangement) {
@@ -46,10 +55,35 @@ fn check_samples(plane: Arrangement) {
   }
 }
 
+fn check_patterns(plane: Arrangement) {
+  cells = plane.cells()
+  check(Set.of(cells.map(cell => cell.sides)).size == cells.size, "patterns are distinct")
+
+  rules = plane.rules.values()
+  for cell in cells {
+    for step in plane.neighbors(cell.id) {
+      for at, rule in rules {
+        has_changed = cells[Int(step.cell)].sides[at] != cell.sides[at]
+        check(has_changed == (rule.line == step.line), "a step changes the sides of just its line")
+      }
+    }
+  }
+}
+
+// The cell above an edge of the kth level has k lines below it.
+fn check_rank(plane: Arrangement, k: Int, edge: EdgeId) {
+  point = plane.sample(plane.edge(edge).above)
+  below = plane.lines()
+    .count(line => line.equation.height_at(point.x) is some(y) and y.is_less_than(point.y))
+  check(below == k, "a level has its rank")
+}
+
 fn check_levels(plane: Arrangement) {
   var edges = 0
   for k in 1..=plane.rank_count() {
-    edges += (plane.level(k) else panic("a rank has a level")).sum(piece => piece.edges.size)
+    chain = (plane.level(k) else panic("a rank has a level")).flat_map(piece => piece.edges)
+    edges += chain.size
+    if k % 10 == 0 { check_rank(plane, k, chain[k % chain.size]) }
   }
 
   check(edges == plane.edge_count(), "the levels have as many edges as the arrangement")
@@ -65,10 +99,14 @@ fn main() {
   for kind in Kind.all {
     Console.print(kind.name)
     var plane = Arrangement()
-    timed("adding {line_count} lines", () => { plane = build(kind) })
+    timed("adding {line_count} lines", () => { plane = build(kind, line_count) })
     Console.print("  {plane.cell_count()} cells")
     timed("every vertex", () => check_counts(plane))
     timed("one cell in 200, and locating it", () => check_samples(plane))
     timed("every level", () => check_levels(plane))
+    timed(
+      "every pattern of {pattern_line_count} lines",
+      () => check_patterns(build(kind, pattern_line_count)),
+    )
   }
 }
