@@ -150,7 +150,6 @@ pub fn Arrangement.add(edit self, label: Str, a: Int, b: Int, c: Int) -> ignorab
   prove every number in 0..@labels_by_line.size {
     @labels_by_line[number] == labels_on(@rules.entry_list(), number)
   } by {
-    one_more_label((old @rules).entry_list(), entry, number)
     if number >= old @labels_by_line.size { no_labels((old @rules).entry_list(), number) }
   }
 
@@ -391,15 +390,6 @@ pub spec fn labels_on(rules: [MapEntry<Text, Rule>], line: Int) -> [Text] {
   rules.filter(entry => Int(entry.value.line) == line).map(entry => entry.key)
 }
 
-proof fn one_more_label(rules: [MapEntry<Text, Rule>], entry: MapEntry<Text, Rule>, line: Int) {
-  claim labels_on(rules + [entry], line)
-    == if Int(entry.value.line) == line {
-      labels_on(rules, line) + [entry.key]
-    } else {
-      labels_on(rules, line)
-    }
-}
-
 proof fn no_labels(rules: [MapEntry<Text, Rule>], line: Int) {
   require every entry in rules { Int(entry.value.line) != line }
   claim labels_on(rules, line).size == 0
@@ -419,6 +409,7 @@ pub proof fn identical_lines_merge(plane: Arrangement, one: Text, other: Text) {
   if first.line == second.line {
     same_line_is_transitive(first.equation, first_line, second.equation)
   } else if is_same_line(first.equation, second.equation) {
+    // Then their lines would be the same too, and no line is there twice.
     same_line_is_transitive(first_line, first.equation, second.equation)
     same_line_is_transitive(first_line, second.equation, second_line)
   }

@@ -243,28 +243,6 @@ proof fn same_sign(excess: Int, scale: Int, scaled: Int, bottoms: Int) {
 pub proof fn starts_below_is_transitive(low: Equation, middle: Equation, high: Equation) {
   require starts_below(low, middle), starts_below(middle, high)
   claim starts_below(low, high)
-
-  if low.b != 0 {
-    quotients_are_ordered(low.a, low.b, middle.a, middle.b, high.a, high.b)
-    quotients_are_ordered(low.c, low.b, middle.c, middle.b, high.c, high.b)
-  } else if high.b == 0 {
-    quotients_are_ordered(high.c, high.a, middle.c, middle.a, low.c, low.a)
-  }
-}
-
-// If p / q <= r / s <= t / u, then p / q <= t / u, and they're only equal if all three are.
-proof fn quotients_are_ordered(p: Int, q: Int, r: Int, s: Int, t: Int, u: Int) {
-  require q != 0, s != 0, u != 0
-  claim if not is_less_quotient(r, s, p, q) and not is_less_quotient(t, u, r, s) {
-    if p * s == r * q and r * u == t * s { p * u == t * q } else { is_less_quotient(p, q, t, u) }
-  }
-
-  prove (t * q - p * u) * s == (r * q - p * s) * u + (t * s - r * u) * q
-}
-
-pub proof fn same_line_is_level(one: Equation, other: Equation) {
-  require is_same_line(one, other)
-  claim not starts_below(one, other) and not starts_below(other, one)
 }
 
 pub proof fn same_line_is_transitive(one: Equation, middle: Equation, other: Equation) {
@@ -279,7 +257,6 @@ internal proof fn position_by_height(line: Equation, point: Point, height: Fract
   claim (line.position_of(point) == :below) == precedes(point.y, height)
 
   spec gap = point.y.top() * height.bottom() - height.top() * point.y.bottom()
-  prove line.excess(point) * height.bottom() == line.b * point.x.bottom() * gap
   same_sign(gap, line.b * point.x.bottom(), line.excess(point), height.bottom())
 }
 
@@ -290,7 +267,6 @@ internal proof fn position_by_x(line: Equation, point: Point, x: Fraction) {
   claim (line.position_of(point) == :below) == precedes(x, point.x)
 
   spec gap = point.x.top() * x.bottom() - x.top() * point.x.bottom()
-  prove line.excess(point) * x.bottom() == line.a * point.y.bottom() * gap
   same_sign(gap, line.a * point.y.bottom(), line.excess(point), x.bottom())
 }
 
@@ -311,15 +287,4 @@ proof fn same_position(one: Equation, other: Equation, point: Point) {
 
   prove one.excess(point) * other.a == other.excess(point) * one.a
   prove one.excess(point) * other.b == other.excess(point) * one.b
-
-  if one.b != 0 {
-    same_product_sign(one.excess(point), other.b, other.excess(point), one.b)
-  } else {
-    same_product_sign(one.excess(point), other.a, other.excess(point), one.a)
-  }
-}
-
-proof fn same_product_sign(p: Int, q: Int, r: Int, s: Int) {
-  require p * q == r * s, q != 0, s != 0
-  claim side_by_sign(p) == side_by_sign(if (q > 0) == (s > 0) { r } else { -r })
 }

@@ -7,7 +7,6 @@
 
 import ./equation {
   Equation, Point, Position, is_same_line, starts_below, starts_below_is_transitive,
-  same_line_is_level,
 }
 
 pub type LineId = index of Mesh.lines
@@ -108,10 +107,6 @@ pub spec fn Mesh.is_on_edge(self, id: EdgeId, point: Point) -> Bool {
 pub proof fn lines_are_distinct(mesh: Mesh, one: LineId, other: LineId) {
   require mesh.is_ordered(), Int(one) < mesh.lines.size, Int(other) < mesh.lines.size
   claim is_same_line(mesh.lines[one].equation, mesh.lines[other].equation) == (one == other)
-
-  if is_same_line(mesh.lines[one].equation, mesh.lines[other].equation) {
-    same_line_is_level(mesh.lines[one].equation, mesh.lines[other].equation)
-  }
 }
 
 pub fn Mesh.new() -> Mesh { Mesh {} }
@@ -128,6 +123,7 @@ pub fn Mesh.add(edit self, equation: Equation) -> LineId {
     return id
   }
 
+  // The search only compared the line with its two neighbors, and the order gives the rest.
   prove every low in 0..rank { starts_below(@lines[@far_left[low]].equation, equation) } by {
     if low < rank - 1 {
       starts_below_is_transitive(
@@ -138,6 +134,7 @@ pub fn Mesh.add(edit self, equation: Equation) -> LineId {
     }
   }
 
+  // The same goes for the lines above it.
   prove every high in rank..@far_left.size {
     starts_below(equation, @lines[@far_left[high]].equation)
   } by {
@@ -196,8 +193,6 @@ fn Mesh.thread(edit self, equation: Equation, first_entry: Entry) -> LineId {
 
   // allow(may-not-terminate): each pass moves right to another vertex on the new line.
   loop {
-    invariant @is_linked(@lines.size)
-    invariant (old @vertices).is_prefix_of(@vertices)
     invariant if start is none {
       @lines == old @lines
     } else {

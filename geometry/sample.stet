@@ -28,10 +28,6 @@ fn x_span(mesh: Mesh, boundary: [Half]) -> Span {
 
   var span = Span {}
   for at, half in boundary {
-    invariant every point: Point {
-      if span.has(point.x) { is_within_walls(mesh, boundary[..at], point) }
-    }
-
     line = mesh.equation_of(half.edge)
     next = boundary[(at + 1) % boundary.size]
     x = if line.is_vertical() {

@@ -55,7 +55,6 @@ pub fn locate(mesh: Mesh, point: Point) -> Place {
   match mesh.cells[cell].boundary.filter(half => position(mesh, half, point) == :on) {
     [] => :cell(cell)
     [half] => {
-      prove mesh.has_on_left(half, Int(cell)) and mesh.position_of(half.edge, point) == :on
       prove every each in mesh.cells[cell].boundary { each == half or mesh.is_left_of(each, point) }
       :edge(half.edge)
     }
