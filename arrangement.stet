@@ -145,6 +145,8 @@ pub fn Arrangement.add(edit self, label: Str, a: Int, b: Int, c: Int) -> ignorab
   @labels_by_line.grow_to(@mesh.lines.size, [])
   @labels_by_line[Int(line)].push(label)
   @rules[label] = Rule { equation: added, line }
+
+  // The new entry comes last, so it only adds a label to the end of its own line's.
   spec entry = @rules.entry_list()[@rules.size - 1]
   prove @rules.entry_list() == (old @rules).entry_list() + [entry]
   prove every number in 0..@labels_by_line.size {
@@ -190,6 +192,11 @@ pub fn Arrangement.vertices(self) -> List<Vertex> {
 }
 
 pub fn Arrangement.edge(self, id: EdgeId) -> Edge {
+  // This ties what a caller reads to the edges that the other claims are about.
+  claim result.id == id and @mesh.edges.get(Int(id))?.line == result.line
+  claim @mesh.has_on_left(Half { edge: id, is_forward: true }, Int(result.above))
+  claim @mesh.has_on_left(Half { edge: id, is_forward: false }, Int(result.below))
+
   mesh.Edge { line, start, end, above, below } = @mesh.edges[id]
   Edge { id, line, start, end, above, below }
 }
