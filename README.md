@@ -32,7 +32,7 @@ demo/main.stet is a longer program.
 |-|-|
 | `add(label, a, b, c)` | Adds the line a·x + b·y = c, for any Ints. An identical line gains the label. It fails if a and b are both 0, or the label is in use. |
 | `cells()`, `cell(id)` | A cell's sample point, its side of each label in the order they were added, its edges, and whether it's bounded. A side is `:less` or `:greater`, as a·x + b·y is to c. |
-| `vertices()`, `vertex(id)` | A vertex's point, and all the lines and edges that meet there. |
+| `vertices()`, `vertex(id)` | A vertex's point, the lines that meet there in order of slope, and its edges, counterclockwise. |
 | `edges()`, `edge(id)` | An edge's line, its two ends (none at infinity), and the cells above and below it. |
 | `lines()`, `line(id)`, `rules` | The distinct lines with their labels, and each label's own equation. |
 | `cell_count()` and the like | How many there are. Ids count from 0, as in `CellId(0)`. |
@@ -42,24 +42,39 @@ demo/main.stet is a longer program.
 | `neighbors(id)`, `path(start, goal)` | The steps across a cell's edges, and a shortest series of steps to another cell. |
 | `level(k)`, `median()` | The chain that follows the kth lowest line from left to right, as straight pieces. k runs from 1 to `rank_count()`. |
 
-Coordinates are fractions of any size, as in `Point { x: Fraction(1), y: Fraction(5, 2) }`. A sample is its cell's simplest point: the simplest x, and then the simplest y.
+Coordinates are fractions of any size, as in `Point { x: Fraction(1), y: Fraction(5, 2) }`. A sample is its cell's simplest point: the simplest x, and then the simplest y. The simplest fraction has the smallest denominator, and is then the nearest to 0.
 
 Vertical lines have no rank, and the median of an even number of lines is the lower middle one. A line with several labels has one rank, unless you pass `counting: :labels`.
 
-Read edges and cells after the last `add`, since a new line leaves an old id with just one part of what it cuts. An id that's out of range panics.
+Read edges and cells after the last `add`, since a new line leaves an old id with just one part of what it cuts. Lines and vertices keep their ids. An id that's out of range panics.
 
 ## Speed
 Adding a line to n others visits O(n) edges, and n lines make up to about n²/2 cells. Measured with 1,000 lines and 500,501 cells, building takes 0.7 s, and tracing a level 1 to 3 ms. Sides aren't stored, so each `cell(id)` takes about 35 µs there, and `cells()` would return half a billion of them. At that size, ask for one cell at a time.
 
 ## What's proved
-- The sample point that `cell` or `cells` returns is strictly on the side of every label that its pattern says, in exact arithmetic. The pattern is read from the point, and that the point is on no line is checked on every call. That it's inside the right cell is only tested.
-- The test of which side of a line a point or a crossing is on is exact, for all coefficients. The point that's worked out for two crossing lines is on both.
-- The test for identical lines passes just when one equation is a multiple of the other. Finding the line to test is only tested.
-- `add` fails just when the table says, and then changes nothing. Otherwise the label has its equation in `rules`, and no other label's entry changes.
+The proofs cover all coefficients, in exact arithmetic, for calls that return. They stop short of the threading's geometry: **that the cells have exactly the patterns that can occur, once each, is only tested.**
+
+- **Samples.** The point that `sample`, `cell` or `cells` returns is strictly on its cell's side of each of that cell's edges. It's also strictly on the side of every label that the pattern says, or that `side` says, since those are read from the point. That no other line passes through the cell, so that the pattern holds all over it, is only tested.
+- **Simplest fractions.** The fraction that's chosen from a range is the simplest in it. That the ranges for a sample are all of its cell is only tested.
+- **Labels.** Two labels share a line just when one equation is a multiple of the other. A line lists just its own labels, in the order they were added, and has the equation of the first.
+- **Adding.** `add` fails just when the table says, and then changes nothing. Otherwise the label comes last in `rules`, with its equation, and no other entry changes. `sides` is in that order. Each line keeps its id and its equation.
+- **Neighbors.** A cell lists just the edges that have it above or below them. `neighbors` has a step across each of those, to the cell on its other side, and the step changes the side of every label on that line. That it changes no other side is only tested.
+- **Paths.** A path is a series of such steps from its start. Each is toward the goal's sample, and no such step is left at the end. That it has then reached the goal, by a shortest way, is only tested.
+- **Locating.** If `locate` returns a cell, the point is strictly within that cell's edges. If it returns an edge, the point is on that edge's line, and strictly within the other edges of one of its cells. A vertex that it returns is only tested.
+- **Levels.** A level's pieces run from infinity to infinity, and each starts where the one before ends, on another line. Which lines they're on, and which ranks have a level, are only tested.
+- **Side tests.** The test of which side of a line a point or a crossing is on is exact. The point that's worked out for two crossing lines is on both.
+- `side` and `cells_where` fail just when a label is unknown.
+
+## What's checked on every call
+A sample is only returned if its cell's edges leave room for one, and a pattern only if the sample is on no line. Either would otherwise panic, as would an id that's out of range. That no valid call panics or loops forever is only tested.
 
 ## What's only tested
-- The cells have exactly the patterns that can occur, once each. This is compared with Fourier–Motzkin elimination, on small lines that often coincide and on lines with any coefficients.
-- Lines through one point make one vertex, identical lines list all their labels, and the order of the lines changes no cell or sample.
-- Edges, neighbors, paths, `locate`, `cells_where` and levels agree with plain searches and sorts.
-- Fractions are in lowest terms, and the fraction chosen from a range is the simplest.
-- test/large.stet builds and checks six kinds of arrangement of 1,000 lines.
+The generated tests of the public calls use up to nine lines, at five scales: coefficients from -3 to 3, two huge changes of coordinates that keep their coincidences, huge lines that only just miss those coincidences, and up to five lines with any Ints.
+
+- The cells have exactly the patterns that can occur, once each, and each sample is its cell's simplest point. Both are compared with Fourier–Motzkin elimination.
+- Lines through one point make one vertex, and the order of the lines changes no cell or sample.
+- Edges run from vertex to vertex along their lines, and counterclockwise around each vertex and each cell. A vertex's lines are in order of slope.
+- Neighbors, paths, `locate`, `cells_where` and levels agree with plain searches and sorts.
+- After each `add`, a vertex's id names the same point, and an edge's or a cell's names a part of what it did.
+- Fractions are in lowest terms.
+- test/large.stet builds six kinds of arrangement of 1,000 lines. It checks their counts and crossings, and some of their samples and ranks. With 150 lines, it checks that all patterns are distinct, and that every step changes the sides of just one line.
