@@ -63,6 +63,7 @@ The proofs cover all coefficients, in exact arithmetic, for calls that return. T
 - **Locating.** If `locate` returns a cell, the point is strictly within that cell's edges. If it returns an edge, the point is on that edge's line, and strictly within the other edges of one of its cells. A vertex that it returns is only tested.
 - **Levels.** A level's pieces run from infinity to infinity, and each starts where the one before ends, on another line. Which lines they're on, and which ranks have a level, are only tested.
 - **Side tests.** The test of which side of a line a point or a crossing is on is exact. The point that's worked out for two crossing lines is on both.
+- **Lists.** `cells`, `edges`, `vertices` and `lines` each return just what a lookup of every id would, in order.
 - `side` and `cells_where` fail just when a label is unknown.
 
 ## What's checked on every call

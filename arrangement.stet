@@ -188,6 +188,9 @@ pub fn Arrangement.vertex(self, id: VertexId) -> Vertex {
 }
 
 pub fn Arrangement.vertices(self) -> List<Vertex> {
+  claim result.size == @mesh.vertices.size
+  claim every number, vertex in result { vertex == @vertex(VertexId(number)) }
+
   List.filled_by(@vertex_count(), number => @vertex(VertexId(number)))
 }
 
@@ -202,6 +205,9 @@ pub fn Arrangement.edge(self, id: EdgeId) -> Edge {
 }
 
 pub fn Arrangement.edges(self) -> List<Edge> {
+  claim result.size == @mesh.edges.size
+  claim every number, edge in result { edge == @edge(EdgeId(number)) }
+
   List.filled_by(@edge_count(), number => @edge(EdgeId(number)))
 }
 
@@ -225,11 +231,7 @@ pub fn Arrangement.cell(self, id: CellId) -> Cell {
 // for one cell at a time.
 pub fn Arrangement.cells(self) -> List<Cell> {
   claim result.size == @mesh.cells.size
-  claim every number, cell in result {
-    Int(cell.id) == number
-      and @is_pattern_of(cell.sides, cell.sample)
-      and @is_within(cell.id, cell.sample)
-  }
+  claim every number, cell in result { cell == @cell(CellId(number)) }
 
   List.filled_by(@cell_count(), number => @cell(CellId(number)))
 }
