@@ -5,6 +5,8 @@
 
 pub module
 
+part proofs/ranks
+
 import ./geometry/equation { is_same_line, same_line_is_transitive, side_by_sign }
 import ./geometry/fraction
 import ./geometry/level { is_chain, trace_level }
@@ -326,13 +328,17 @@ fn Arrangement.step_across(self, half: Half) -> Step {
 // Returns the chain that follows the kth lowest line from left to right, or none unless k is from 1
 // to `rank_count`. Each piece is on a different line from the one before.
 pub fn Arrangement.level(self, k: Int, counting: Counting = :lines) -> List<Piece>? {
+  claim (result is not none) == (1 <= k <= @sloped_count(counting))
   claim if result is some(pieces) { is_chain(pieces) }
 
+  proof ranks_add_up(self, counting)
   trace_level(@mesh, k, line => @ranks_of(line, counting))
 }
 
 // Returns the middle level, or the lower of the middle two. It's none if no line has a rank.
 pub fn Arrangement.median(self, counting: Counting = :lines) -> List<Piece>? {
+  claim (result is none) == (@sloped_count(counting) == 0)
+  claim result == @level(@rank_count(counting) - @rank_count(counting) / 2, counting)
   claim if result is some(pieces) { is_chain(pieces) }
 
   @level(@rank_count(counting).ceil_div(2), counting)
@@ -340,6 +346,9 @@ pub fn Arrangement.median(self, counting: Counting = :lines) -> List<Piece>? {
 
 // Returns the number of levels. A vertical line has no height, so it doesn't count.
 pub fn Arrangement.rank_count(self, counting: Counting = :lines) -> Size {
+  claim result == @sloped_count(counting)
+
+  proof ranks_add_up(self, counting)
   @mesh.far_left.sum(line => @ranks_of(line, counting))
 }
 
@@ -348,6 +357,14 @@ fn Arrangement.ranks_of(self, line: LineId, counting: Counting) -> Size {
   match counting {
     :lines => 1
     :labels => @labels_by_line[Int(line)].size
+  }
+}
+
+// The number of lines, or of labels, that aren't vertical.
+pub spec fn Arrangement.sloped_count(self, counting: Counting) -> Int {
+  match counting {
+    :lines => @mesh.lines.count(line => line.equation.b != 0)
+    :labels => @rules.entry_list().count(entry => entry.value.equation.b != 0)
   }
 }
 

@@ -21,50 +21,55 @@ pub spec fn is_chain(pieces: [Piece]) -> Bool {
 // Returns the chain of a rank, where the lowest is 1, or none if there's no such rank. `weight`
 // says how many ranks a line takes up, and has to be 0 for a vertical one.
 pub fn trace_level(mesh: Mesh, rank: Int, weight: fn(LineId) -> Size) -> List<Piece>? {
+  claim (result is not none) == (1 <= rank <= mesh.far_left.sum(line => weight(line)))
   claim if result is some(pieces) { is_chain(pieces) }
 
   if rank < 1 { return none }
 
   // `depth` is the rank that's wanted among those of the current line.
-  first_edges = mesh.far_left.map(id => mesh.lines[id].first_edge)
-  var (edge, depth) = try pick(mesh, first_edges, rank, weight)
-  var pieces: List<Piece> = [
-    Piece { line: mesh.line_of(edge), start: none, end: none, edges: [edge] },
-  ]
+  var (at, depth) = try pick(mesh.far_left, rank, weight)
+  var line = mesh.far_left[at], edge = mesh.lines[line].first_edge
+  var pieces: List<Piece> = [Piece { line, start: none, end: none, edges: [edge] }]
 
   // allow(may-not-terminate): each pass moves right to another vertex.
   while mesh.edges[edge].end is some(vertex) {
-    invariant is_chain(pieces) and pieces[pieces.size - 1].line == mesh.edges.get(Int(edge))?.line
+    invariant is_chain(pieces) and pieces[pieces.size - 1].line == line
 
     // The lines through a vertex share the same ranks on both sides of it, in reverse order. So
     // those that were below the current line are those that leave above it.
-    line = mesh.line_of(edge)
     leaving = mesh.fan(vertex).filter(half => half.is_forward).map(half => half.edge)
-    straight_on = leaving.find_where(each => mesh.line_of(each) == line)
-      else panic("a line goes on past its vertex")
-    passed = leaving[straight_on + 1..].sum(each => weight(mesh.line_of(each)))
-    (edge, depth) =
-      pick(mesh, leaving, passed + depth, weight) else panic("a vertex keeps its ranks")
+    lines = leaving.map(each => mesh.line_of(each))
+    straight_on = lines.find(line) else panic("a line goes on past its vertex")
+    passed = lines[straight_on + 1..].sum(each => weight(each))
+    (at, depth) = pick(lines, passed + depth, weight) else panic("a vertex keeps its ranks")
 
-    if mesh.line_of(edge) != line {
+    if lines[at] != line {
+      line = lines[at]
       corner = mesh.point(vertex)
       pieces[pieces.size - 1].end = corner
-      pieces.push(Piece { line: mesh.line_of(edge), start: corner, end: none, edges: [] })
+      pieces.push(Piece { line, start: corner, end: none, edges: [] })
     }
 
+    edge = leaving[at]
     pieces[pieces.size - 1].edges.push(edge)
   }
 
   pieces
 }
 
-// Of these edges, from the lowest up, returns the one that holds a rank, and which of its own ranks
-// that is.
-fn pick(mesh: Mesh, edges: [EdgeId], rank: Int, weight: fn(LineId) -> Size) -> (EdgeId, Int)? {
+// Of these lines, from the lowest up, returns the place of the one that holds a rank, and which of
+// its own ranks that is.
+fn pick(lines: [LineId], rank: Int, weight: fn(LineId) -> Size) -> (Size, Int)? {
+  proved require rank >= 1
+  claim (result is not none) == (rank <= lines.sum(line => weight(line)))
+  claim if result is some((at, depth)) { at < lines.size and 1 <= depth <= weight(lines[at]) }
+
   var depth = rank
-  for edge in edges {
-    ranks = weight(mesh.line_of(edge))
-    if depth <= ranks { return (edge, depth) }
+  for at, line in lines {
+    invariant 1 <= depth == rank - lines[..at].sum(each => weight(each))
+
+    ranks = weight(line)
+    if depth <= ranks { return (at, depth) }
     depth -= ranks
   }
 
