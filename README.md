@@ -61,7 +61,7 @@ The proofs cover all coefficients, in exact arithmetic, for calls that return. T
 - **Neighbors.** A cell lists just the edges that have it above or below them. `neighbors` has a step across each of those, to the cell on its other side, and the step changes the side of every label on that line. That it changes no other side is only tested.
 - **Paths.** A path is a series of such steps from its start. Each is toward the goal's sample, and no such step is left at the end. That it has then reached the goal, by a shortest way, is only tested.
 - **Locating.** If `locate` returns a cell, the point is strictly within that cell's edges. If it returns an edge, the point is on that edge's line, and strictly within the other edges of one of its cells. A vertex that it returns is only tested.
-- **Levels.** A level's pieces run from infinity to infinity, and each starts where the one before ends, on another line. Which lines they're on is only tested.
+- **Levels.** A level's pieces run from infinity to infinity, and each starts where the one before ends, at a point that's on both of their lines. None is vertical. That those lines are the kth lowest, that the corners come from left to right, and each piece's `edges`, are only tested.
 - **Ranks.** `rank_count` is the number of lines, or of labels, that aren't vertical. `level(k)` has a chain just when k is from 1 to that, and `median` is the level of the lower middle rank.
 - **Side tests.** The test of which side of a line a point or a crossing is on is exact. The point that's worked out for two crossing lines is on both.
 - **Lists.** `cells`, `edges`, `vertices` and `lines` each return just what a lookup of every id would, in order.

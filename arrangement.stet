@@ -9,7 +9,7 @@ part proofs/ranks
 
 import ./geometry/equation { is_same_line, same_line_is_transitive, side_by_sign }
 import ./geometry/fraction
-import ./geometry/level { is_chain, trace_level }
+import ./geometry/level { is_along_lines, is_chain, trace_level }
 import ./geometry/mesh { Half, Mesh, lines_are_distinct }
 import ./geometry/sample { sample_point }
 import ./geometry/walk
@@ -329,7 +329,7 @@ fn Arrangement.step_across(self, half: Half) -> Step {
 // to `rank_count`. Each piece is on a different line from the one before.
 pub fn Arrangement.level(self, k: Int, counting: Counting = :lines) -> List<Piece>? {
   claim (result is not none) == (1 <= k <= @sloped_count(counting))
-  claim if result is some(pieces) { is_chain(pieces) }
+  claim if result is some(pieces) { is_chain(pieces) and is_along_lines(@mesh, pieces) }
 
   proof ranks_add_up(self, counting)
   trace_level(@mesh, k, line => @ranks_of(line, counting))
@@ -339,7 +339,7 @@ pub fn Arrangement.level(self, k: Int, counting: Counting = :lines) -> List<Piec
 pub fn Arrangement.median(self, counting: Counting = :lines) -> List<Piece>? {
   claim (result is none) == (@sloped_count(counting) == 0)
   claim result == @level(@rank_count(counting) - @rank_count(counting) / 2, counting)
-  claim if result is some(pieces) { is_chain(pieces) }
+  claim if result is some(pieces) { is_chain(pieces) and is_along_lines(@mesh, pieces) }
 
   @level(@rank_count(counting).ceil_div(2), counting)
 }

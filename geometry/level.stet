@@ -18,11 +18,25 @@ pub spec fn is_chain(pieces: [Piece]) -> Bool {
     }
 }
 
+// Whether each piece is on a line that isn't vertical, and its ends are points of that line.
+pub spec fn is_along_lines(mesh: Mesh, pieces: [Piece]) -> Bool {
+  every piece in pieces {
+    mesh.lines.get(Int(piece.line)) is some(line)
+      and line.equation.b != 0
+      and (piece.start is not some(start) or line.equation.excess(start) == 0)
+      and (piece.end is not some(end) or line.equation.excess(end) == 0)
+  }
+}
+
 // Returns the chain of a rank, where the lowest is 1, or none if there's no such rank. `weight`
 // says how many ranks a line takes up, and has to be 0 for a vertical one.
 pub fn trace_level(mesh: Mesh, rank: Int, weight: fn(LineId) -> Size) -> List<Piece>? {
+  proved require every line: LineId {
+    if mesh.lines.get(Int(line)) is some(each) and each.equation.b == 0 { weight(line) == 0 }
+  }
+
   claim (result is not none) == (1 <= rank <= mesh.far_left.sum(line => weight(line)))
-  claim if result is some(pieces) { is_chain(pieces) }
+  claim if result is some(pieces) { is_chain(pieces) and is_along_lines(mesh, pieces) }
 
   if rank < 1 { return none }
 
@@ -34,6 +48,7 @@ pub fn trace_level(mesh: Mesh, rank: Int, weight: fn(LineId) -> Size) -> List<Pi
   // allow(may-not-terminate): each pass moves right to another vertex.
   while mesh.edges[edge].end is some(vertex) {
     invariant is_chain(pieces) and pieces[pieces.size - 1].line == line
+    invariant is_along_lines(mesh, pieces)
 
     // The lines through a vertex share the same ranks on both sides of it, in reverse order. So
     // those that were below the current line are those that leave above it.
@@ -44,8 +59,8 @@ pub fn trace_level(mesh: Mesh, rank: Int, weight: fn(LineId) -> Size) -> List<Pi
     (at, depth) = pick(lines, passed + depth, weight) else panic("a vertex keeps its ranks")
 
     if lines[at] != line {
+      corner = mesh.lines[line].equation.crossing(mesh.lines[lines[at]].equation)
       line = lines[at]
-      corner = mesh.point(vertex)
       pieces[pieces.size - 1].end = corner
       pieces.push(Piece { line, start: corner, end: none, edges: [] })
     }
