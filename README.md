@@ -59,8 +59,8 @@ The proofs cover all coefficients, in exact arithmetic, for calls that return. T
 - **Labels.** Two labels share a line just when one equation is a multiple of the other. A line lists just its own labels, in the order they were added, and has the equation of the first.
 - **Adding.** `add` fails just when the table says, and then changes nothing. Otherwise the label comes last in `rules`, with its equation, and no other entry changes. `sides` is in that order. Each line keeps its id and its equation.
 - **Neighbors.** A cell lists just the edges that have it above or below them. `neighbors` has a step across each of those, to the cell on its other side, and the step changes the side of every label on that line. That it changes no other side is only tested.
-- **Paths.** A path is a series of such steps from its start. Each is toward the goal's sample, and no such step is left at the end. That it has then reached the goal, by a shortest way, is only tested.
-- **Locating.** If `locate` returns a cell, the point is strictly within that cell's edges. If it returns an edge, the point is on that edge's line, and strictly within the other edges of one of its cells. A vertex that it returns is only tested.
+- **Paths.** A path is a series of such steps from its start. Each is toward the goal's sample, and no such step is left at the end. That it's a shortest way is only tested.
+- **Locating.** If `locate` returns a cell, the point is strictly within that cell's edges. If it returns an edge, the point is on that edge's line, and strictly within the other edges of one of its cells. That those edges leave room for no other cell's points is only tested.
 - **Levels.** A level's pieces run from infinity to infinity, and each starts where the one before ends, at a point that's on both of their lines. None is vertical. That those lines are the kth lowest, that the corners come from left to right, and each piece's `edges`, are only tested.
 - **Ranks.** `rank_count` is the number of lines, or of labels, that aren't vertical. `level(k)` has a chain just when k is from 1 to that, and `median` is the level of the lower middle rank.
 - **Side tests.** The test of which side of a line a point or a crossing is on is exact. The point that's worked out for two crossing lines is on both.
@@ -68,7 +68,7 @@ The proofs cover all coefficients, in exact arithmetic, for calls that return. T
 - `side` and `cells_where` fail just when a label is unknown.
 
 ## What's checked on every call
-A sample is only returned if its cell's edges leave room for one, and a pattern only if the sample is on no line. Either would otherwise panic, as would an id that's out of range. That no valid call panics or loops forever is only tested.
+A sample is only returned if its cell's edges leave room for one, and a pattern only if the sample is on no line. A path is only returned if it ends at its goal, and `locate` only returns a vertex that's at the point. Each would otherwise panic, as would an id that's out of range. That no valid call panics or loops forever is only tested.
 
 ## What's only tested
 The generated tests of the public calls use up to nine lines, at five scales: coefficients from -3 to 3, two huge changes of coordinates that keep their coincidences, huge lines that only just miss those coincidences, and up to five lines with any Ints.

@@ -180,6 +180,8 @@ pub fn Arrangement.lines(self) -> List<Line> {
 }
 
 pub fn Arrangement.vertex(self, id: VertexId) -> Vertex {
+  claim result.id == id and result.point == @mesh.point(id)
+
   fan = @mesh.fan(id)
   Vertex {
     id,
@@ -287,6 +289,7 @@ pub fn Arrangement.sides_at(self, point: Point) -> List<Side>? {
 pub fn Arrangement.locate(self, point: Point) -> Place {
   claim if result is :cell(id) { @is_within(id, point) }
   claim if result is :edge(id) { @mesh.is_on_edge(id, point) }
+  claim if result is :vertex(id) { @mesh.point(id) == point }
 
   walk.locate(@mesh, point)
 }
@@ -310,6 +313,8 @@ pub fn Arrangement.path(self, start: CellId, goal: CellId) -> List<Step> {
     @is_step_from(if at == 0 { start } else { result[at - 1].cell }, step)
   }
 
+  claim (result.last()?.cell else start) == goal
+
   // Each step is to the goal's side of its line, and no such step is left at the end.
   claim every step in result { @leads_toward(step, @sample(goal)) }
   claim every step: Step {
@@ -318,7 +323,9 @@ pub fn Arrangement.path(self, start: CellId, goal: CellId) -> List<Step> {
     }
   }
 
-  walk.walk_toward(@mesh, start, @sample(goal)).map(half => @step_across(half))
+  steps = walk.walk_toward(@mesh, start, @sample(goal)).map(half => @step_across(half))
+  if (steps.last()?.cell else start) != goal { panic("a sample is in no cell but its own") }
+  steps
 }
 
 fn Arrangement.step_across(self, half: Half) -> Step {

@@ -49,6 +49,7 @@ pub fn locate(mesh: Mesh, point: Point) -> Place {
   proved require mesh.is_linked(mesh.lines.size)
   claim if result is :cell(id) { mesh.is_inside(id, point) }
   claim if result is :edge(id) { mesh.is_on_edge(id, point) }
+  claim if result is :vertex(id) { mesh.point(id) == point }
 
   crossed = walk_toward(mesh, bottom_cell, point)
   cell = if crossed.last() is some(half) { mesh.cell_of(half.twin()) } else { bottom_cell }
@@ -58,10 +59,12 @@ pub fn locate(mesh: Mesh, point: Point) -> Place {
       prove every each in mesh.cells[cell].boundary { each == half or mesh.is_left_of(each, point) }
       :edge(half.edge)
     }
-    [one, other] => {
-      // They meet at the head of whichever comes first around the cell.
-      if mesh.head(one) is some(vertex) and mesh.tail(other) == vertex { return :vertex(vertex) }
-      :vertex(mesh.tail(one) else panic("two edges of a cell that share a point share a vertex"))
+    [half, _] => {
+      for end in [mesh.tail(half), mesh.head(half)] {
+        if end is some(vertex) and mesh.point(vertex) == point { return :vertex(vertex) }
+      }
+
+      panic("two edges of a cell that share a point have a vertex there")
     }
     else => panic("a cell is convex, so at most two of its edges meet at a point")
   }
