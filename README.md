@@ -60,7 +60,7 @@ The proofs cover all coefficients, in exact arithmetic, for calls that return. T
 - **Adding.** `add` fails just when the table says, and then changes nothing. Otherwise the label comes last in `rules`, with its equation, and no other entry changes. `sides` is in that order. Each line keeps its id and its equation.
 - **Neighbors.** A cell lists just the edges that have it above or below them. `neighbors` has a step across each of those, to the cell on its other side, and the step changes the side of every label on that line. That it changes no other side is only tested.
 - **Paths.** A path is a series of such steps from its start. Each is toward the goal's sample, and no such step is left at the end. That it's a shortest way is only tested.
-- **Locating.** If `locate` returns a cell, the point is strictly within that cell's edges. If it returns an edge, the point is on that edge's line, and strictly within the other edges of one of its cells. That those edges leave room for no other cell's points is only tested.
+- **Locating.** If `locate` returns a cell, the point is strictly within that cell's edges. If it returns an edge, the point is on that edge's line, and strictly within the other edges of one of its cells. That no other place holds the point too is only tested.
 - **Levels.** A level's pieces run from infinity to infinity, and each starts where the one before ends, at a point that's on both of their lines. None is vertical. That those lines are the kth lowest, that the corners come from left to right, and each piece's `edges`, are only tested.
 - **Ranks.** `rank_count` is the number of lines, or of labels, that aren't vertical. `level(k)` has a chain just when k is from 1 to that, and `median` is the level of the lower middle rank.
 - **Side tests.** The test of which side of a line a point or a crossing is on is exact. The point that's worked out for two crossing lines is on both.
@@ -79,4 +79,5 @@ The generated tests of the public calls use up to nine lines, at five scales: co
 - Neighbors, paths, `locate`, `cells_where` and levels agree with plain searches and sorts.
 - After each `add`, a vertex's id names the same point, and an edge's or a cell's names a part of what it did.
 - Fractions are in lowest terms.
+- Each call that takes an id panics if it's out of range.
 - test/large.stet builds six kinds of arrangement of 1,000 lines. It checks their counts and crossings, and some of their samples and ranks. With 150 lines, it checks that all patterns are distinct, and that every step changes the sides of just one line.
