@@ -71,7 +71,7 @@ The proofs cover all coefficients, in exact arithmetic, for calls that return. T
 A sample is only returned if its cell's edges leave room for one, and a pattern only if the sample is on no line. A path is only returned if it ends at its goal, and `locate` only returns a vertex that's at the point. Each would otherwise panic, as would an id that's out of range. That no valid call panics or loops forever is only tested.
 
 ## What's only tested
-The generated tests of the public calls use up to nine lines, at five scales: coefficients from -3 to 3, two huge changes of coordinates that keep their coincidences, huge lines that only just miss those coincidences, and up to five lines with any Ints.
+The generated tests of the public calls use up to nine lines, at six scales: coefficients from -3 to 3, two huge changes of coordinates that keep their coincidences, huge lines that only just miss those coincidences, the least and greatest Ints mixed with -1, 0 and 1, and up to five lines with any Ints.
 
 - The cells have exactly the patterns that can occur, once each, and each sample is its cell's simplest point. Both are compared with Fourier–Motzkin elimination.
 - Lines through one point make one vertex, and the order of the lines changes no cell or sample.

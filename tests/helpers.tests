@@ -19,11 +19,21 @@ fn only_lines(rows: [Row]) -> List<Row> { rows.filter(((a, b, _)) => a != 0 or b
 // What a test draws, to make lines of each scale from.
 pub data Figure { small: SmallRows, wide: WideRows }
 
-// Random wide lines are almost never parallel or through one point, so the three scales in the
+// Random wide lines are almost never parallel or through one point, so the scales in the
 // middle make huge coefficients from small ones.
-pub type Scale = small | skewed | stretched | nudged | wide
+pub type Scale = small | skewed | stretched | nudged | extreme | wide
 
 const huge = 1 << 59
+
+const extremes: List<Int> = [
+  Int.min_value(),
+  Int.min_value() + 1,
+  -1,
+  0,
+  1,
+  Int.max_value() - 1,
+  Int.max_value(),
+]
 
 // A test that calls this runs once for each scale.
 pub fn Figure.at_each_scale(self) -> List<Row> { @at_scale(each(Scale.all)) }
@@ -48,6 +58,9 @@ pub fn Figure.at_scale(self, scale: Scale) -> List<Row> {
       (a, b, c) = rows[at]
       (a * huge + at % 2, b * huge + at % 3 - 1, c * huge + at / 4)
     })
+
+    // These have the largest products, and a coefficient that can't be negated.
+    :extreme => rows.map(((a, b, c)) => (extremes[a + 3], extremes[b + 3], extremes[c + 3]))
 
     :wide => only_lines(@wide)
   }

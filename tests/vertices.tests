@@ -36,6 +36,17 @@ test "each crossing is one vertex, which has all the lines through it" (figure: 
   }
 }
 
+// `==` on points relies on this.
+test "each vertex and each sample is in lowest terms" (figure: Figure) {
+  plane = arrange(figure.at_each_scale())
+  points = plane.vertices().map(vertex => vertex.point) + plane.cells().map(cell => cell.sample)
+  for point in points {
+    for value in [point.x, point.y] {
+      expect value.numerator.magnitude.gcd(value.denominator.magnitude).to_u64() == 1
+    }
+  }
+}
+
 // The slope is -a / b, and a vertical line has the greatest.
 fn has_less_slope(one: Equation, other: Equation) -> Bool {
   if one.b == 0 or other.b == 0 { return one.b != 0 }
