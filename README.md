@@ -80,4 +80,4 @@ The generated tests of the public calls use up to nine lines, at six scales: coe
 - After each `add`, a vertex's id names the same point, and an edge's or a cell's names a part of what it did.
 - Fractions are in lowest terms.
 - Each call that takes an id panics if it's out of range.
-- test/large.stet builds six kinds of arrangement of 1,000 lines. It checks their counts and crossings, and some of their samples and ranks. With 150 lines, it checks that all patterns are distinct, and that every step changes the sides of just one line.
+- test/large.stet builds seven kinds of arrangement of 1,000 lines, one with vertical lines. It checks their counts and crossings, and some of their samples and ranks. With 150 lines, it checks the counts too, that all patterns are distinct, that every step changes the sides of just one line, and some paths and searches.

@@ -1,6 +1,6 @@
 // Builds large arrangements of several kinds, checks them and says how long each part took.
 
-import arrangement { Arrangement, CellId, EdgeId }
+import arrangement { Arrangement, CellId, EdgeId, LineId }
 import random
 
 const line_count = 1000
@@ -8,7 +8,7 @@ const line_count = 1000
 // Reading every pattern takes time in the cube of the lines, so that's done with fewer.
 const pattern_line_count = 150
 
-type Kind = scattered | wide | crowded | tangents | pencil | parallel
+type Kind = scattered | wide | crowded | walled | tangents | pencil | parallel
 
 fn build(kind: Kind, count: Int) -> Arrangement {
   var plane = Arrangement(), rng = random.new(1)
@@ -17,6 +17,7 @@ fn build(kind: Kind, count: Int) -> Arrangement {
       :scattered => (draw(edit rng, 1_000_000), 1 + rng.below(1_000_000), draw(edit rng, 1_000_000))
       :wide => (draw(edit rng, 1 << 61), 1 + rng.below(1 << 61), draw(edit rng, 1 << 61))
       :crowded => (draw(edit rng, 8), 1 + rng.below(8), draw(edit rng, 8))
+      :walled => (1 + rng.below(8), draw(edit rng, 4), draw(edit rng, 8))  // Some are vertical.
       :tangents => (2 * n, -1, n * n)  // These touch a parabola, so one cell has every line.
       :pencil => (n, 1, 0)
       :parallel => (1, 1, n)
@@ -70,6 +71,35 @@ fn check_patterns(plane: Arrangement) {
   }
 }
 
+// Compares paths and searches with the patterns, from one cell in 200.
+fn check_searches(plane: Arrangement) {
+  (cells, labels) = (plane.cells(), plane.rules.keys())
+  var rng = random.new(2)
+  for number in 0..cells.size by 200 {
+    (start, goal) = (cells[number], cells[rng.below(cells.size)])
+    var between = Set<LineId>()
+    for at, label in labels {
+      if start.sides[at] != goal.sides[at] { between.add(plane.rules[label].line) }
+    }
+
+    crossed = plane.path(start.id, goal.id).map(step => step.line)
+    check(crossed.sorted() == between.keys().sorted(), "a path crosses just the lines between")
+
+    // The outcomes of two cells may or may not occur together.
+    wanted = [start, start, start, goal, goal].map(cell => {
+      at = rng.below(labels.size)
+      (at, cell.sides[at])
+    })
+
+    matching = cells.filter(cell => wanted.all(((at, side)) => cell.sides[at] == side))
+    found = plane.cells_where(wanted.map(((at, side)) => (labels[at][..], side))) catch e {
+      panic("{e}")
+    }
+
+    check(found == matching.map(cell => cell.id), "a search finds the cells that match")
+  }
+}
+
 // The cell above an edge of the kth level has k lines below it.
 fn check_rank(plane: Arrangement, k: Int, edge: EdgeId) {
   point = plane.sample(plane.edge(edge).above)
@@ -86,7 +116,8 @@ fn check_levels(plane: Arrangement) {
     if k % 10 == 0 { check_rank(plane, k, chain[k % chain.size]) }
   }
 
-  check(edges == plane.edge_count(), "the levels have as many edges as the arrangement")
+  sloped = plane.edges().count(edge => not plane.line(edge.line).equation.is_vertical())
+  check(edges == sloped, "the levels have as many edges as aren't vertical")
 }
 
 fn timed(name: Str, work: fn()) {
@@ -104,9 +135,10 @@ fn main() {
     timed("every vertex", () => check_counts(plane))
     timed("one cell in 200, and locating it", () => check_samples(plane))
     timed("every level", () => check_levels(plane))
-    timed(
-      "every pattern of {pattern_line_count} lines",
-      () => check_patterns(build(kind, pattern_line_count)),
-    )
+
+    smaller = build(kind, pattern_line_count)
+    check_counts(smaller)
+    timed("every pattern of {pattern_line_count} lines", () => check_patterns(smaller))
+    timed("paths and searches among those", () => check_searches(smaller))
   }
 }
