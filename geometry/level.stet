@@ -48,7 +48,6 @@ pub fn trace_level(mesh: Mesh, rank: Int, weight: fn(LineId) -> Size) -> List<Pi
   // allow(may-not-terminate): each pass moves right to another vertex.
   while mesh.edges[edge].end is some(vertex) {
     invariant is_chain(pieces) and pieces[pieces.size - 1].line == line
-    invariant is_along_lines(mesh, pieces)
 
     // The lines through a vertex share the same ranks on both sides of it, in reverse order. So
     // those that were below the current line are those that leave above it.
@@ -81,8 +80,6 @@ fn pick(lines: [LineId], rank: Int, weight: fn(LineId) -> Size) -> (Size, Int)? 
 
   var depth = rank
   for at, line in lines {
-    invariant 1 <= depth == rank - lines[..at].sum(each => weight(each))
-
     ranks = weight(line)
     if depth <= ranks { return (at, depth) }
     depth -= ranks

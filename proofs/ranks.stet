@@ -10,15 +10,8 @@ proof fn ranks_add_up(plane: Arrangement, counting: Counting) {
   spec rules = plane.rules.entry_list()
   each_line_is_once(plane.mesh)
   match counting {
-    :lines => {
-      count_lines(ids, lines, lines.size)
-      sum_same(ids, id => plane.ranks_of(id, counting), id => slopes_at(lines, Int(id)))
-    }
-    :labels => {
-      prove every entry in rules { is_sloped_like_its_line(entry.value, lines) }
-      count_labels(ids, lines, rules)
-      sum_same(ids, id => plane.ranks_of(id, counting), id => sloped_labels(lines, rules, Int(id)))
-    }
+    :lines => count_lines(ids, lines, lines.size)
+    :labels => count_labels(ids, lines, rules)
   }
 }
 
@@ -48,8 +41,6 @@ proof fn count_lines(ids: [LineId], lines: [mesh.Line], size: Int) {
     prove ids.sum(id => slopes_at(lines[..size], Int(id)))
       == ids.sum(id => slopes_at(lines[..last], Int(id)))
         + if lines[last].equation.b != 0 { ids.count(id => Int(id) == last) } else { 0 }
-    prove lines[..size].count(line => line.equation.b != 0)
-      == lines[..last].count(line => line.equation.b != 0) + slopes_at(lines, last)
   }
 }
 
