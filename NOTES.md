@@ -8,7 +8,11 @@
 - **Which line is the median of an even number?** The lower of the middle two, since their mean
   isn't one of the lines.
 - **Is a tie an outcome?** No. A cell is open, and its pattern has only `less` and `greater`. Ties
-  happen on edges and vertices, which `locate` finds.
+  happen on edges and vertices, which `locate` finds. So for "x ≥ 0" and "x ≤ 0", `cells_where` finds
+  no cell on both allowed sides, though x = 0 meets both.
+- **What does a cell's or an edge's id mean after another `add`?** It names one part of what it did,
+  with no warning. An id from another arrangement is taken too, if it's in range. Refusing them
+  would take a stamp in each id, and callers could no longer write `CellId(0)`.
 
 ## Rules that must always hold
 1. Every combination of sides that can occur has a cell, and no two cells have the same one.

@@ -52,7 +52,7 @@ Read edges and cells after the last `add`, since a new line leaves an old id wit
 Adding a line to n others visits O(n) edges, and n lines make up to about n²/2 cells. Measured with 1,000 lines and 500,501 cells, building takes 0.7 s, and tracing a level 1 to 3 ms. Sides aren't stored, so each `cell(id)` takes about 35 µs there, and `cells()` would return half a billion of them. At that size, ask for one cell at a time.
 
 ## What's proved
-The proofs cover all coefficients, in exact arithmetic, for calls that return. They stop short of the threading's geometry: **that the cells have exactly the patterns that can occur, once each, is only tested.**
+The proofs cover all coefficients, in exact arithmetic, for calls that return. They stop short of the threading's geometry: **that the cells have exactly the patterns that can occur, once each, is only tested.** So are an edge's ends, a vertex's lines and edges, and whether a cell is bounded.
 
 - **Samples.** The point that `sample`, `cell` or `cells` returns is strictly on its cell's side of each of that cell's edges. It's also strictly on the side of every label that the pattern says, or that `side` says, since those are read from the point. That no other line passes through the cell, so that the pattern holds all over it, is only tested.
 - **Simplest fractions.** The fraction that's chosen from a range is the simplest in it. That the ranges for a sample are all of its cell is only tested.
@@ -65,7 +65,7 @@ The proofs cover all coefficients, in exact arithmetic, for calls that return. T
 - **Ranks.** `rank_count` is the number of lines, or of labels, that aren't vertical. `level(k)` has a chain just when k is from 1 to that, and `median` is the level of the lower middle rank.
 - **Side tests.** The test of which side of a line a point or a crossing is on is exact. The point that's worked out for two crossing lines is on both.
 - **Lists.** `cells`, `edges`, `vertices` and `lines` each return just what a lookup of every id would, in order.
-- `side` and `cells_where` fail just when a label is unknown.
+- `side` and `cells_where` fail just when a label is unknown. Which cells `cells_where` returns is only tested.
 
 ## What's checked on every call
 A sample is only returned if its cell's edges leave room for one, and a pattern only if the sample is on no line. A path is only returned if it ends at its goal, and `locate` only returns a vertex that's at the point. Each would otherwise panic, as would an id that's out of range. That no valid call panics or loops forever is only tested.
