@@ -9,8 +9,9 @@ part proofs/ranks
 
 import ./geometry/equation { is_same_line, same_line_is_transitive, side_by_sign }
 import ./geometry/fraction
-import ./geometry/level { is_along_lines, is_chain, trace_level }
+import ./geometry/level { cut_level, is_along_lines, is_chain, trace_level }
 import ./geometry/mesh { Half, Mesh, lines_are_distinct }
+import ./geometry/range as ranges
 import ./geometry/sample { sample_point }
 import ./geometry/walk
 
@@ -18,6 +19,9 @@ pub type Fraction = fraction.Fraction
 pub type Point = equation.Point
 pub type Equation = equation.Equation
 pub type Side = equation.Side
+pub type Range = ranges.Range
+pub type BackwardLimits = ranges.BackwardLimits
+pub type Axis = ranges.Axis
 
 pub type LineId = mesh.LineId
 pub type VertexId = mesh.VertexId
@@ -349,6 +353,22 @@ pub fn Arrangement.median(self, counting: Counting = :lines) -> List<Piece>? {
   claim if result is some(pieces) { is_chain(pieces) and is_along_lines(@mesh, pieces) }
 
   @level(@rank_count(counting).ceil_div(2), counting)
+}
+
+// Returns a level, cut to a range's limits on x. The rest of the range doesn't apply. If the limits
+// are equal, it's one piece with no edges, on the line that has the rank just right of them.
+pub fn Arrangement.level_in(
+  self,
+  range: Range,
+  k: Int,
+  counting: Counting = :lines,
+) -> List<Piece>? {
+  cut_level(@mesh, try @level(k, counting), range)
+}
+
+// The same for the median.
+pub fn Arrangement.median_in(self, range: Range, counting: Counting = :lines) -> List<Piece>? {
+  cut_level(@mesh, try @median(counting), range)
 }
 
 // Returns the number of levels. A vertical line has no height, so it doesn't count.

@@ -1,7 +1,9 @@
 // Traces the kth lowest line from left to right.
 
 import ./equation { Point }
+import ./fraction { Fraction }
 import ./mesh { EdgeId, LineId, Mesh }
+import ./range { Range }
 
 // A straight stretch of a chain, along these edges of one line. An end that's none is at infinity.
 pub data Piece { line: LineId, start: Point?, end: Point?, edges: List<EdgeId> }
@@ -86,4 +88,44 @@ fn pick(lines: [LineId], rank: Int, weight: fn(LineId) -> Size) -> (Size, Int)? 
   }
 
   none
+}
+
+// Cuts a whole chain to a range's limits on x. If they're equal, what's left is a point of the
+// piece that goes on to the right.
+pub fn cut_level(mesh: Mesh, take pieces: List<Piece>, range: Range) -> List<Piece> {
+  if range.lowest_x is some(x) { start_at(mesh, edit pieces, x) }
+  if range.highest_x is some(x) {
+    end_at(mesh, edit pieces, x)
+    if range.lowest_x == x { pieces[0].edges.clear() }
+  }
+
+  pieces
+}
+
+fn start_at(mesh: Mesh, edit pieces: List<Piece>, x: Fraction) {
+  first = pieces.find_where(piece => piece.end is not some(end) or x.is_less_than(end.x))
+    else panic("the last piece has no end")
+  pieces.remove_range(0, first)
+
+  edit piece = pieces[0]
+  piece.start = point_at(mesh, piece.line, x)
+  piece.edges.retain(edge => {
+    mesh.edges[edge].end is not some(end) or x.is_less_than(mesh.point(end).x)
+  })
+}
+
+fn end_at(mesh: Mesh, edit pieces: List<Piece>, x: Fraction) {
+  last = pieces.find_where(piece => piece.end is not some(end) or not end.x.is_less_than(x))
+    else panic("the last piece has no end")
+  pieces.truncate(last + 1)
+
+  edit piece = pieces[last]
+  piece.end = point_at(mesh, piece.line, x)
+  piece.edges.retain(edge => {
+    mesh.edges[edge].start is not some(start) or mesh.point(start).x.is_less_than(x)
+  })
+}
+
+fn point_at(mesh: Mesh, line: LineId, x: Fraction) -> Point {
+  Point { x, y: mesh.lines[line].equation.height_at(x) else panic("no piece is vertical") }
 }
