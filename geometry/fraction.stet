@@ -32,6 +32,10 @@ pub fn Fraction.of_big(numerator: Integer, denominator: Integer) -> Fraction {
   }
 }
 
+internal fn Fraction.whole(take number: Integer) -> Fraction {
+  Fraction { numerator: number, denominator: Integer.from_int(1) }
+}
+
 fn exact_quotient(number: Integer, divisor: Integer) -> Integer {
   claim result.value() * divisor.value() == number.value() and divisor.value() != 0
 

@@ -54,3 +54,36 @@ fn is_simpler(one: Fraction, other: Fraction) -> Bool {
   order = one.denominator.compare(other.denominator)
   order < 0 or (order == 0 and one.numerator.magnitude.compare(other.numerator.magnitude) < 0)
 }
+
+// Returns the whole number that's nearest to 0, or none if there's no whole number.
+pub fn Interval.nearest_whole(self) -> Integer? {
+  nearest = if @low is some(low) and low.whole_c().negative {
+    quotient_up(low.whole_c().neg(), low.a.neg())
+  } else if @high is some(high) and high.whole_c().negative {
+    quotient_down(high.whole_c(), high.a)
+  } else {
+    return Integer.from_int(0)
+  }
+
+  if @has_whole(nearest) { nearest } else { none }
+}
+
+pub fn Interval.has_whole(self, number: Integer) -> Bool {
+  (@low is not some(low) or low.allows(number)) and (@high is not some(high) or high.allows(number))
+}
+
+fn Limit.allows(self, number: Integer) -> Bool { @a.mul(number).compare(@whole_c()) <= 0 }
+
+// The most that a·t can be for a whole t.
+fn Limit.whole_c(self) -> Integer {
+  if @is_strict { @c.sub_int(1) } else { @c }
+}
+
+pub fn quotient_down(number: Integer, divisor: Integer) -> Integer {
+  division = number.div_rem_floor(divisor) else panic("a divisor is positive")
+  take division.quotient
+}
+
+pub fn quotient_up(number: Integer, divisor: Integer) -> Integer {
+  quotient_down(number.neg(), divisor).neg()
+}

@@ -41,3 +41,8 @@ fn first_to_meet(rows: Rows, greatest_denominator: Int) -> Fraction? {
 test "a search finds the same simplest number, or none" (rows: Rows) {
   expect interval_of(rows).simplest() == first_to_meet(rows, 12)
 }
+
+test "a search finds the same whole number, or none" (rows: Rows) {
+  expect interval_of(rows).nearest_whole().map(number => Fraction.whole(number))
+    == first_to_meet(rows, 1)
+}
