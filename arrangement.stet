@@ -12,13 +12,16 @@ import ./geometry/fraction
 import ./geometry/level { cut_level, is_along_lines, is_chain, trace_level }
 import ./geometry/mesh { Half, Mesh, lines_are_distinct }
 import ./geometry/range as ranges
+import ./geometry/region
 import ./geometry/sample { sample_point }
+import ./geometry/verdict { Demand, find_reason, sample_meeting }
 import ./geometry/walk
 
 pub type Fraction = fraction.Fraction
 pub type Point = equation.Point
 pub type Equation = equation.Equation
 pub type Side = equation.Side
+pub type Relation = region.Relation
 pub type Range = ranges.Range
 pub type BackwardLimits = ranges.BackwardLimits
 pub type Axis = ranges.Axis
@@ -76,6 +79,12 @@ pub data Step { edge: EdgeId, line: LineId, cell: CellId }
 
 // Whether a line with several labels takes up one rank, or one for each label.
 pub type Counting = lines | labels
+
+// A label, and how the left side of that label's own equation has to compare with the right.
+pub type Condition = (Text, Relation)
+
+// Either the sample of the points that meet some conditions, or the reason why there are none.
+pub type Verdict = possible(Point) | impossible(List<Condition>)
 
 pub type Arrangement {
   // The rules by label, in the order in which they were added.
@@ -272,6 +281,20 @@ pub fn Arrangement.cells_where(self, outcomes: [(Str, Side)]) -> List<CellId> fa
   })
 
   walk.cells_meeting(@mesh, conditions)
+}
+
+// Returns the simplest point of the range that meets every condition. If there's none, the reason
+// is some of the conditions, in the order given, that can't occur together in the range, but could
+// without any one of them. It's empty if the range itself has no point.
+pub fn Arrangement.verdict(self, range: Range, conditions: [Condition]) -> Verdict
+    fails UnknownLabel {
+  demands = @demands(conditions)
+  if sample_meeting(range, demands) is some(sample) { return :possible(sample) }
+  :impossible(find_reason(range, demands).map(at => conditions[at]))
+}
+
+fn Arrangement.demands(self, conditions: [Condition]) -> List<Demand> {
+  conditions.map(((label, relation)) => Demand { equation: @rule(label).equation, relation })
 }
 
 fn Arrangement.rule(self, label: Str) -> Rule { @rules.get(label) else fail UnknownLabel { label } }

@@ -1,6 +1,9 @@
 // The inputs that a question is about.
 
+import ./equation { Point }
 import ./fraction { Fraction }
+import ./lattice { simplest_whole_point }
+import ./region { Region }
 
 // Each limit is included, and one that's none is no limit.
 pub type Range {
@@ -41,4 +44,19 @@ fn check_order(axis: Axis, low: Fraction?, high: Fraction?) {
   if low is some(lowest) and high is some(highest) and highest.is_less_than(lowest) {
     fail BackwardLimits { axis, lowest, highest }
   }
+}
+
+// Returns the points that are within the limits, whole or not.
+internal fn Range.region(self) -> Region {
+  var region = Region()
+  if @lowest_x is some(x) { region.keep_x(:at_least, x) }
+  if @highest_x is some(x) { region.keep_x(:at_most, x) }
+  if @lowest_y is some(y) { region.keep_y(:at_least, y) }
+  if @highest_y is some(y) { region.keep_y(:at_most, y) }
+  region
+}
+
+// Returns a region's simplest point of the kind that this range allows.
+internal fn Range.sample_of(self, region: Region) -> Point? {
+  if @is_whole { simplest_whole_point(region) } else { region.simplest_point() }
 }

@@ -1,13 +1,9 @@
 import arrangement { Arrangement, Counting, EdgeId, Fraction, Piece, Point, Range }
-import ./helpers { Figure, arrange }
+import ./helpers { Figure, arrange, labeled }
 import ./ranges { Frame }
 
 fn triangle() -> Arrangement {
-  var plane = Arrangement()
-  plane.add("up", -1, 1, 0)
-  plane.add("down", 1, 1, 4)
-  plane.add("flat", 0, 1, 1)
-  plane
+  labeled([("up", -1, 1, 0), ("down", 1, 1, 4), ("flat", 0, 1, 1)])
 }
 
 fn route(plane: Arrangement, chain: List<Piece>?) -> List<Text> {

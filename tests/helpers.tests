@@ -76,6 +76,19 @@ pub fn arrange(rows: [Row]) -> Arrangement {
   plane
 }
 
+pub fn labeled(lines: [(Str, Int, Int, Int)]) -> Arrangement {
+  var plane = Arrangement()
+  for (label, a, b, c) in lines {
+    plane.add(label, a, b, c) catch e { panic("{e}") }
+  }
+
+  plane
+}
+
+pub fn workshop() -> Arrangement {
+  labeled([("wood", 2, 3, 12), ("hours", 1, 1, 5), ("space", 1, 2, 7)])
+}
+
 // Returns a point on an edge that isn't one of its ends.
 pub fn point_inside(plane: Arrangement, edge: Edge) -> Point {
   equation = plane.line(edge.line).equation

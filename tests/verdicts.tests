@@ -1,0 +1,78 @@
+import arrangement { Arrangement, Condition, Fraction, Range, UnknownLabel }
+import ./helpers { labeled, workshop }
+
+fn answer(plane: Arrangement, range: Range, conditions: [Condition]) -> Text {
+  match plane.verdict(range, conditions) {
+    :possible(sample) => "{sample}"
+    :impossible(reason) => "not {reason.map(((label, how)) => "{label} {how.name}").join(", ")}"
+  }
+}
+
+test "the workshop can be over on hours alone, unless it's limited to five whole chairs" {
+  (plane, zero) = (workshop(), Fraction(0))
+  wanted: List<Condition> = [("wood", :at_most), ("hours", :greater), ("space", :at_most)]
+  expect answer(plane, Range(zero, none, zero), wanted) == "(4, 4/3)"
+  expect answer(plane, Range(zero, none, zero, is_whole: true), wanted) == "(6, 0)"
+  expect answer(plane, Range(zero, Fraction(5), zero, is_whole: true), wanted)
+    == "not wood at_most, hours greater"
+}
+
+test "the workshop can't be over on wood alone" {
+  expect answer(workshop(), Range(), [("wood", :greater), ("hours", :at_most), ("space", :at_most)])
+    == "not wood greater, hours at_most, space at_most"
+}
+
+test "a range with no point needs no reason" {
+  range = Range(Fraction(1, 3), Fraction(2, 3), is_whole: true)
+  expect workshop().verdict(range, []) == :impossible([])
+  expect workshop().verdict(range, [("wood", :less), ("wood", :greater)]) == :impossible([])
+}
+
+test "an unknown label is refused, even if the rest is impossible" {
+  range = Range(Fraction(1, 3), Fraction(2, 3), is_whole: each(false, true))
+  expect workshop()
+    .verdict(range, [("wood", :less), ("wood", :greater), ("paint", :less)]) fails UnknownLabel {
+      label: "paint",
+    }
+}
+
+test "labels on one line are each read by their own equation" {
+  plane = labeled([("cap", 1, 0, 3), ("floor", -2, 0, -6)])
+  expect answer(plane, Range(), [("cap", :at_most), ("floor", :at_most)]) == "(3, 0)"
+  expect answer(plane, Range(), [("cap", :at_most), ("floor", :less)])
+    == "not cap at_most, floor less"
+}
+
+test "a label may come more than once, and a reason doesn't repeat it for nothing" {
+  expect answer(workshop(), Range(), [("hours", :at_most), ("hours", :at_least)]) == "(0, 5)"
+  expect answer(workshop(), Range(), [("hours", :less), ("hours", :less), ("hours", :equal)])
+    == "not hours less, hours equal"
+}
+
+test "a line may have no whole point" {
+  var plane = labeled([("mix", 1, 2, 1)])
+  expect answer(plane, Range(), [("mix", :equal)]) == "(0, 1/2)"
+  expect answer(plane, Range(is_whole: true), [("mix", :equal)]) == "(1, 0)"
+
+  plane.add("even", 2, 4, 1)
+  expect answer(plane, Range(), [("even", :equal)]) == "(0, 1/4)"
+  expect answer(plane, Range(is_whole: true), [("even", :equal)]) == "not even equal"
+}
+
+test "a sliver's first whole point can be very far out" {
+  n = 1_000_000_000_000_000_000
+  plane = labeled([("low", -1, 1, 0), ("high", -(n + 1), n, 0)])
+  inside: List<Condition> = [("low", :greater), ("high", :less)]
+  expect answer(plane, Range(is_whole: true), inside) == "({n + 1}, {n + 2})"
+  expect answer(plane, Range(is_whole: true), [("low", :greater), ("high", :at_most)])
+    == "({n}, {n + 1})"
+  expect answer(plane, Range(highest_x: Fraction(n), is_whole: true), inside)
+    == "not low greater, high less"
+}
+
+test "a reason for whole points can need four conditions" {
+  plane = labeled([("a", 1, 1, 0), ("b", 1, 1, 2), ("c", 1, -1, -1), ("d", 1, -1, 1)])
+  diamond: List<Condition> = [("a", :greater), ("b", :less), ("c", :greater), ("d", :less)]
+  expect answer(plane, Range(), diamond) == "(0, 1/2)"
+  expect plane.verdict(Range(is_whole: true), diamond) == :impossible(diamond)
+}
