@@ -1,5 +1,6 @@
-import arrangement { Arrangement, Edge, Fraction, Point }
+import arrangement { Arrangement, Condition, Edge, Fraction, Point, Relation }
 import big { Integer }
+import random
 
 // The a, b and c of a·x + b·y = c.
 pub type Row = (Int, Int, Int)
@@ -74,6 +75,25 @@ pub fn arrange(rows: [Row]) -> Arrangement {
   }
 
   plane
+}
+
+// The same, but adds them in a random order.
+pub fn arrange_shuffled(rows: [Row], seed: u64) -> Arrangement {
+  var order = List.filled_by(rows.size, at => at), rng = random.new(seed), plane = Arrangement()
+  rng.shuffle(edit order)
+  for at in order {
+    plane.add("{at}", rows[at].0, rows[at].1, rows[at].2) catch e { panic("{e}") }
+  }
+
+  plane
+}
+
+// What a test draws, to make conditions on the rows' labels from.
+pub type Wishes = List<(u8, Relation)> where it.size <= 6
+
+pub fn conditions_on(rows: [Row], wishes: [(u8, Relation)]) -> List<Condition> {
+  if rows.is_empty() { return [] }
+  wishes.map(((pick, relation)) => ("{Int(pick) % rows.size}", relation))
 }
 
 pub fn labeled(lines: [(Str, Int, Int, Int)]) -> Arrangement {

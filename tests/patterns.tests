@@ -1,7 +1,6 @@
 import arrangement { Arrangement, Side }
-import random
 import ../geometry/fraction { simplest_between }
-import ./helpers { Figure, Row, arrange }
+import ./helpers { Figure, Row, arrange, arrange_shuffled }
 import ./model { possible_patterns, x_span, y_span }
 
 fn samples(rows: [Row]) -> List<Text> {
@@ -75,8 +74,5 @@ fn describe(plane: Arrangement) -> Map<Text, (Map<Text, Side>, Bool, Int)> {
 test "the order of the lines changes no cell, and no sample" (figure: Figure, seed: u64) {
   set_time_limit(120s)
   rows = figure.at_each_scale()
-  var order = List.filled_by(rows.size, at => at), rng = random.new(seed), shuffled = Arrangement()
-  rng.shuffle(edit order)
-  for at in order { shuffled.add("{at}", rows[at].0, rows[at].1, rows[at].2) }
-  expect describe(shuffled) == describe(arrange(rows))
+  expect describe(arrange_shuffled(rows, seed)) == describe(arrange(rows))
 }

@@ -1,5 +1,7 @@
 import arrangement { Arrangement, Condition, Fraction, Range, UnknownLabel }
-import ./helpers { labeled, workshop }
+import ./helpers { Figure, Wishes, arrange, arrange_shuffled, conditions_on, labeled, workshop }
+import ./ranges { Frame }
+import ./ties_model { expect_sample, is_met_at, system_of }
 
 fn answer(plane: Arrangement, range: Range, conditions: [Condition]) -> Text {
   match plane.verdict(range, conditions) {
@@ -75,4 +77,58 @@ test "a reason for whole points can need four conditions" {
   diamond: List<Condition> = [("a", :greater), ("b", :less), ("c", :greater), ("d", :less)]
   expect answer(plane, Range(), diamond) == "(0, 1/2)"
   expect plane.verdict(Range(is_whole: true), diamond) == :impossible(diamond)
+}
+
+fn is_in_order_within(some_of: [Condition], all_of: [Condition]) -> Bool {
+  var found = 0
+  for condition in all_of {
+    if some_of.get(found) == condition { found += 1 }
+  }
+
+  found == some_of.size
+}
+
+test "a verdict agrees with elimination, and a reason has nothing to spare" (
+  figure: Figure,
+  frame: Frame,
+  wishes: Wishes,
+) {
+  set_time_limit(120s)
+  rows = figure.at_each_scale()
+  plane = arrange(rows)
+  (range, conditions) = (frame.range(plane, each(false, true)), conditions_on(rows, wishes))
+  match plane.verdict(range, conditions) {
+    :possible(sample) => expect_sample(system_of(rows, range, conditions), range.is_whole, sample)
+    :impossible(reason) => {
+      expect is_in_order_within(reason, conditions)
+      expect_sample(system_of(rows, range, reason), range.is_whole, none)
+      for at in 0..reason.size {
+        rest = reason[..at] + reason[at + 1..]
+        expect plane.verdict(range, rest) is :possible(sample)
+          and is_met_at(system_of(rows, range, rest), sample)
+      }
+    }
+  }
+}
+
+// Skewing takes whole points to whole points, and takes the nearby ones out of the model's reach.
+test "a huge change of coordinates changes no reason" (figure: Figure, wishes: Wishes) {
+  (rows, range) = (figure.at_scale(:small), Range(is_whole: each(false, true)))
+  conditions = conditions_on(rows, wishes)
+  plain = arrange(rows).verdict(range, conditions)
+  skewed = arrange(figure.at_scale(:skewed)).verdict(range, conditions)
+  expect plain == skewed or (plain is :possible(_) and skewed is :possible(_))
+}
+
+test "the order of the lines changes no verdict" (
+  figure: Figure,
+  frame: Frame,
+  wishes: Wishes,
+  seed: u64,
+) {
+  set_time_limit(120s)
+  rows = figure.at_each_scale()
+  plane = arrange(rows)
+  (range, conditions) = (frame.range(plane, each(false, true)), conditions_on(rows, wishes))
+  expect arrange_shuffled(rows, seed).verdict(range, conditions) == plane.verdict(range, conditions)
 }
