@@ -11,6 +11,7 @@ import ./geometry/equation { is_same_line, same_line_is_transitive, side_by_sign
 import ./geometry/fraction
 import ./geometry/level { cut_level, is_along_lines, is_chain, trace_level }
 import ./geometry/mesh { Half, Mesh, lines_are_distinct }
+import ./geometry/places { sample_in }
 import ./geometry/range as ranges
 import ./geometry/region
 import ./geometry/sample { sample_point }
@@ -79,6 +80,9 @@ pub data Step { edge: EdgeId, line: LineId, cell: CellId }
 
 // Whether a line with several labels takes up one rank, or one for each label.
 pub type Counting = lines | labels
+
+// How a·x + b·y compares with c, all over a cell, an edge or a vertex.
+pub type Outcome = less | equal | greater
 
 // A label, and how the left side of that label's own equation has to compare with the right.
 pub type Condition = (Text, Relation)
@@ -281,6 +285,20 @@ pub fn Arrangement.cells_where(self, outcomes: [(Str, Side)]) -> List<CellId> fa
   })
 
   walk.cells_meeting(@mesh, conditions)
+}
+
+// Returns a place's outcome for each rule, in the order in which they were added.
+pub fn Arrangement.outcomes(self, place: Place) -> List<Outcome> {
+  point = sample_in(@mesh, ranges.Range.unlimited(), place) else panic("a place has a point")
+  @rules.map((_, rule) => outcome_at(rule.equation, point))
+}
+
+fn outcome_at(line: Equation, point: Point) -> Outcome {
+  match line.side_of(point) {
+    some(:less) => :less
+    none => :equal
+    some(:greater) => :greater
+  }
 }
 
 // Returns the simplest point of the range that meets every condition. If there's none, the reason

@@ -3,7 +3,19 @@ import sim
 import tasks
 import ./helpers { arrange }
 
-type Lookup = line | vertex | edge | cell | sample | side | neighbors | path_from | path_to
+type Lookup =
+  | line
+  | vertex
+  | edge
+  | cell
+  | sample
+  | side
+  | neighbors
+  | path_from
+  | path_to
+  | cell_outcomes
+  | edge_outcomes
+  | vertex_outcomes
 
 // Passes the last id of its kind, or one that's `beyond` it.
 fn look_up(plane: Arrangement, lookup: Lookup, beyond: Int) {
@@ -18,6 +30,9 @@ fn look_up(plane: Arrangement, lookup: Lookup, beyond: Int) {
     :neighbors => _ = plane.neighbors(cell)
     :path_from => _ = plane.path(cell, CellId(0))
     :path_to => _ = plane.path(CellId(0), cell)
+    :cell_outcomes => _ = plane.outcomes(:cell(cell))
+    :edge_outcomes => _ = plane.outcomes(:edge(EdgeId(plane.edge_count() - 1 + beyond)))
+    :vertex_outcomes => _ = plane.outcomes(:vertex(VertexId(plane.vertex_count() - 1 + beyond)))
   }
 }
 
