@@ -11,7 +11,7 @@ import ./geometry/equation { is_same_line, same_line_is_transitive, side_by_sign
 import ./geometry/fraction
 import ./geometry/level { cut_level, is_along_lines, is_chain, trace_level }
 import ./geometry/mesh { Half, Mesh, lines_are_distinct }
-import ./geometry/places { sample_in }
+import ./geometry/places { find_occurrences, sample_in }
 import ./geometry/range as ranges
 import ./geometry/region
 import ./geometry/sample { sample_point }
@@ -32,6 +32,7 @@ pub type VertexId = mesh.VertexId
 pub type EdgeId = mesh.EdgeId
 pub type CellId = mesh.CellId
 pub type Place = walk.Place
+pub type Occurrence = places.Occurrence
 pub type Piece = level.Piece
 
 // What was added under a label. Rules on one line each keep the equation that they were given, so
@@ -285,6 +286,13 @@ pub fn Arrangement.cells_where(self, outcomes: [(Str, Side)]) -> List<CellId> fa
   })
 
   walk.cells_meeting(@mesh, conditions)
+}
+
+// Returns each place that has points in the range that meet every condition, with the simplest of
+// those points. The cells come first, then the edges and then the vertices, each in order of id.
+pub fn Arrangement.occurrences(self, range: Range, conditions: [Condition] = []) -> List<Occurrence>
+    fails UnknownLabel {
+  find_occurrences(@mesh, range, @demands(conditions))
 }
 
 // Returns a place's outcome for each rule, in the order in which they were added.

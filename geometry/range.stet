@@ -46,6 +46,8 @@ fn check_order(axis: Axis, low: Fraction?, high: Fraction?) {
   }
 }
 
+internal fn Range.with_fractions(self) -> Range { Range { ..self, is_whole: false } }
+
 // Returns the points that are within the limits, whole or not.
 internal fn Range.region(self) -> Region {
   var region = Region()

@@ -7,6 +7,14 @@ import ./region { Relation }
 // What a condition asks of a point, once its label has been looked up.
 pub data Demand { equation: Equation, relation: Relation }
 
+pub fn Demand.is_met_at(self, point: Point) -> Bool {
+  match @equation.side_of(point) {
+    some(:less) => @relation is :less | :at_most
+    none => @relation is :at_most | :equal | :at_least
+    some(:greater) => @relation is :at_least | :greater
+  }
+}
+
 // Returns the simplest point of the range that meets every demand, or none if there's no such
 // point.
 pub fn sample_meeting(range: Range, demands: [Demand]) -> Point? {
