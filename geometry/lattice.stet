@@ -84,7 +84,7 @@ fn empty_columns(floor: Ramp, ceiling: Ramp) -> Integer? {
   if high.rise.sign() <= 0 { return none }
   if high.rise.compare(high.run) >= 0 { return steps_to_a_diagonal(low, high) }
 
-  // allow(deep-input): each level is a step of Euclid's algorithm on a line's Ints.
+  // allow(may-not-terminate): each level is a step of Euclid's algorithm on a line's Ints.
   row = if low.rise.is_zero() {
     Integer.from_int(0)
   } else {

@@ -1,6 +1,6 @@
 // Builds large arrangements of several kinds, checks them and says how long each part took.
 
-import arrangement { Arrangement, CellId, EdgeId, LineId }
+import arrangement { Arrangement, CellId, Condition, EdgeId, Fraction, LineId, Place, Point, Range }
 import random
 
 const line_count = 1000
@@ -120,7 +120,93 @@ fn check_levels(plane: Arrangement) {
   check(edges == sloped, "the levels have as many edges as aren't vertical")
 }
 
-fn timed(name: Str, work: fn()) {
+fn square(low: Fraction, high: Fraction, is_whole: Bool = false) -> Range {
+  Range(low, high, low, high, is_whole) catch e { panic("{e}") }
+}
+
+// The places that are listed for whole numbers are just those that the whole points are in.
+fn check_whole_places(plane: Arrangement) {
+  var first_points = Map<Place, Point>()
+  for x in 0..=10 {
+    for y in 0..=10 {
+      point = Point { x: Fraction(x), y: Fraction(y) }
+      _ = first_points.get_or_insert(plane.locate(point), point)
+    }
+  }
+
+  timed("whole x and y from 0 to 10", () => {
+    found = plane.occurrences(square(Fraction(0), Fraction(10), is_whole: true))
+    check(
+      Map.of(found, each => (each.place, each.sample)) == first_points,
+      "whole points are listed",
+    )
+  })
+}
+
+// By Euler's formula, a square that has no vertex on its boundary holds one more cell or vertex
+// than it does edges.
+fn check_small_range(plane: Arrangement) {
+  found = plane.occurrences(square(Fraction(1_000_003, 9_999_991), Fraction(1_500_007, 9_999_991)))
+  edges = found.count(each => each.place is :edge(_))
+  check(found.size - edges == edges + 1, "the places in a square fit together")
+  Console.print("  {found.size} places")
+}
+
+fn check_every_place(plane: Arrangement) {
+  found = plane.occurrences(Range.unlimited())
+  check(
+    found.size == plane.cell_count() + plane.edge_count() + plane.vertex_count(),
+    "every place occurs",
+  )
+
+  for at in 0..found.size by 1000 {
+    check(plane.locate(found[at].sample) == found[at].place, "a sample is in its own place")
+  }
+}
+
+// Asks for all the sides of the cell with the most edges, and then for one that doesn't fit them.
+fn check_verdicts(plane: Arrangement) {
+  ids = List.filled_by(plane.cell_count(), number => CellId(number))
+  cell = plane.cell(ids.max_by(id => plane.neighbors(id).size) else panic("there's a cell"))
+  labels = plane.rules.keys()
+  var conditions = List<Condition>()
+  for at, side in cell.sides {
+    conditions.push((labels[at], if side == :less { :less } else { :greater }))
+  }
+
+  timed("a sample that meets {conditions.size} conditions", () => {
+    check(plane.verdict(Range.unlimited(), conditions) == :possible(cell.sample), "a cell occurs")
+  })
+
+  timed("the places that meet them", () => {
+    found = plane.occurrences(Range.unlimited(), conditions)
+    check(found.map(each => each.place) == [:cell(cell.id)], "a pattern is of one cell")
+  })
+
+  // The cell doesn't touch this line, unless it touches them all.
+  touched = Set.of(plane.neighbors(cell.id).map(step => step.line))
+  far = labels.last_where(label => not touched.has(plane.rules[label].line)) else labels[0]
+  conditions.push((far, :equal))
+  for is_whole in [false, true] {
+    range = Range(is_whole: is_whole)
+    timed(if is_whole { "a reason for whole numbers" } else { "a reason among them" }, () => {
+      :impossible(reason) = plane.verdict(range, conditions) else panic("expected a reason")
+      check(1 <= reason.size <= 4, "a reason is short")
+      check(plane.verdict(range, reason) == :impossible(reason), "a reason is its own reason")
+    })
+  }
+}
+
+fn check_cut_median(plane: Arrangement) {
+  (low, high) = (Fraction(-1, 3), Fraction(500))
+  pieces = plane.median_in(square(low, high)) else panic("there's a median")
+  check(
+    pieces[0].start?.x == low and pieces.last()?.end?.x == high,
+    "a median is cut at its limits",
+  )
+}
+
+fn timed<E>(name: Str, work: fn() fails E) fails E {
   start = Clock.monotonic()
   work()
   Console.print("  {name}: {(Clock.monotonic() - start).ms()} ms")
@@ -135,9 +221,15 @@ fn main() {
     timed("every vertex", () => check_counts(plane))
     timed("one cell in 200, and locating it", () => check_samples(plane))
     timed("every level", () => check_levels(plane))
+    timed("a cut median", () => check_cut_median(plane))
+    check_verdicts(plane)
+    timed("a small range", () => check_small_range(plane))
+    check_whole_places(plane)
+    if kind == :scattered { timed("every place", () => check_every_place(plane)) }
 
     smaller = build(kind, pattern_line_count)
     check_counts(smaller)
+    check_every_place(smaller)
     timed("every pattern of {pattern_line_count} lines", () => check_patterns(smaller))
     timed("paths and searches among those", () => check_searches(smaller))
   }
