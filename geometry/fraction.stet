@@ -33,6 +33,8 @@ pub fn Fraction.of_big(numerator: Integer, denominator: Integer) -> Fraction {
 }
 
 internal fn Fraction.whole(take number: Integer) -> Fraction {
+  claim result.top() == number.value() and result.bottom() == 1
+
   Fraction { numerator: number, denominator: Integer.from_int(1) }
 }
 

@@ -2,26 +2,56 @@
 
 import big { Integer }
 import ./fraction { Fraction, simplest_between }
+import ./integers { quotient_down, quotient_up }
 
 // Says of a number t that a·t ≤ c, or that a·t < c if it's strict. Most limits are soon replaced by
 // tighter ones, so c / a isn't put in lowest terms until it's needed.
 pub data Limit { a: Integer, c: Integer, is_strict: Bool } where not a.is_zero()
 
 pub type Interval { low: Limit? = none, high: Limit? = none }
+  claim @low is not some(low) or low.a.value() < 0
+  claim @high is not some(high) or high.a.value() > 0
+
+// Whether top / bottom meets the limit, for a positive bottom.
+pub spec fn Limit.holds(self, top: Int, bottom: Int) -> Bool {
+  if @is_strict {
+    @a.value() * top < @c.value() * bottom
+  } else {
+    @a.value() * top <= @c.value() * bottom
+  }
+}
+
+pub spec fn Interval.holds(self, top: Int, bottom: Int) -> Bool {
+  (@low is not some(low) or low.holds(top, bottom))
+    and (@high is not some(high) or high.holds(top, bottom))
+}
+
+pub spec fn Limit.has(self, value: Fraction) -> Bool { @holds(value.top(), value.bottom()) }
+pub spec fn Interval.has(self, value: Fraction) -> Bool { @holds(value.top(), value.bottom()) }
 
 // Returns the interval that has every number.
-pub fn Interval.new() -> Interval { Interval {} }
+pub fn Interval.new() -> Interval {
+  claim every value: Fraction { result.has(value) }
+
+  Interval {}
+}
 
 // Leaves just the numbers that meet the limit, and returns whether it's now one of the ends.
 pub fn Interval.keep(edit self, take limit: Limit) -> ignorable Bool {
+  claim every value: Fraction { @has(value) == ((old self).has(value) and limit.has(value)) }
+
   edit end = if limit.a.negative { @low } else { @high }
   if end is some(known) and not limit.is_tighter_than(known) { return false }
   end = limit
   true
 }
 
-// Both are limits on the same side.
 fn Limit.is_tighter_than(self, other: Limit) -> Bool {
+  proved require @a.negative == other.a.negative
+  claim every value: Fraction {
+    if result { not @has(value) or other.has(value) } else { @has(value) or not other.has(value) }
+  }
+
   order = @compare(other)
   if order == 0 { @is_strict } else { (order > 0) == @a.negative }
 }
@@ -37,6 +67,12 @@ fn Limit.value(self) -> Fraction { Fraction.of_big(@c, @a) }
 // Returns the number with the smallest denominator, and then the nearest to 0. It's none if the
 // interval is empty.
 pub fn Interval.simplest(self) -> Fraction? {
+  claim if result is some(value) {
+    @has(value)
+  } else {
+    every value: Fraction { not @has(value) }
+  }
+
   if @low is some(low) and @high is some(high) {
     order = low.compare(high)
     if order > 0 or (order == 0 and (low.is_strict or high.is_strict)) { return none }
@@ -57,6 +93,14 @@ fn is_simpler(one: Fraction, other: Fraction) -> Bool {
 
 // Returns the whole number that's nearest to 0, or none if there's no whole number.
 pub fn Interval.nearest_whole(self) -> Integer? {
+  claim if result is some(number) { @holds(number.value(), 1) }
+  claim every other: Fraction {
+    if other.bottom() == 1 and @has(other) {
+      result is some(number)
+        and (number.value() == other.top() or number.value().abs() < other.top().abs())
+    }
+  }
+
   nearest = if @low is some(low) and low.whole_c().negative {
     quotient_up(low.whole_c().neg(), low.a.neg())
   } else if @high is some(high) and high.whole_c().negative {
@@ -69,6 +113,8 @@ pub fn Interval.nearest_whole(self) -> Integer? {
 }
 
 pub fn Interval.has_whole(self, number: Integer) -> Bool {
+  claim result == @holds(number.value(), 1)
+
   (@low is not some(low) or low.allows(number)) and (@high is not some(high) or high.allows(number))
 }
 
@@ -77,13 +123,4 @@ fn Limit.allows(self, number: Integer) -> Bool { @a.mul(number).compare(@whole_c
 // The most that a·t can be for a whole t.
 fn Limit.whole_c(self) -> Integer {
   if @is_strict { @c.sub_int(1) } else { @c }
-}
-
-pub fn quotient_down(number: Integer, divisor: Integer) -> Integer {
-  division = number.div_rem_floor(divisor) else panic("a divisor is positive")
-  take division.quotient
-}
-
-pub fn quotient_up(number: Integer, divisor: Integer) -> Integer {
-  quotient_down(number.neg(), divisor).neg()
 }

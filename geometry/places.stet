@@ -16,6 +16,8 @@ pub data Occurrence { place: Place, sample: Point }
 // If fractions count, those points make a convex region. So the places that hold them touch each
 // other, and it's enough to spread out from one of them.
 pub fn find_occurrences(mesh: Mesh, range: Range, demands: [Demand]) -> List<Occurrence> {
+  proved require mesh.is_linked(mesh.lines.size)
+
   first = locate(mesh, sample_meeting(range, demands) else return [])
   limits = range.with_fractions()
   var found = List<Occurrence>(), pending: List<Place> = [first], seen = Set.of([first])
