@@ -9,13 +9,16 @@ part proofs/ranks
 
 import ./geometry/equation { is_same_line, same_line_is_transitive, side_by_sign }
 import ./geometry/fraction
+import ./geometry/lattice { is_no_later }
 import ./geometry/level { cut_level, is_along_lines, is_chain, trace_level }
 import ./geometry/mesh { Half, Mesh, lines_are_distinct }
 import ./geometry/places { find_occurrences, sample_in }
 import ./geometry/range as ranges
 import ./geometry/region
 import ./geometry/sample { sample_point }
-import ./geometry/verdict { Demand, find_reason, sample_meeting }
+import ./geometry/verdict {
+  Demand, find_reason, is_rising, meets_all, meets_chosen, meets_others, sample_meeting,
+}
 import ./geometry/walk
 
 pub type Fraction = fraction.Fraction
@@ -314,12 +317,61 @@ fn outcome_at(line: Equation, point: Point) -> Outcome {
 // without any one of them. It's empty if the range itself has no point.
 pub fn Arrangement.verdict(self, range: Range, conditions: [Condition]) -> Verdict
     fails UnknownLabel {
+  claim fails == conditions.any(((label, _)) => not @rules.has(label))
+  claim if succeeds and result is :possible(sample) {
+    range.has(sample) and @meets(conditions, sample)
+  }
+
+  // No point is missed, and no whole point is simpler than the sample.
+  claim every point: Point {
+    if succeeds and range.has(point) and @meets(conditions, point) {
+      result is :possible(sample) and (not range.is_whole or is_no_later(sample, point))
+    }
+  }
+
+  claim if succeeds and result is :impossible(reason) {
+    is_drawn_from(conditions, reason)
+      and every point: Point { not (range.has(point) and @meets(reason, point)) }
+      and every spared in 0..reason.size {
+        any point: Point { range.has(point) and @meets_all_but(reason, spared, point) }
+      }
+  }
+
   demands = @demands(conditions)
   if sample_meeting(range, demands) is some(sample) { return :possible(sample) }
-  :impossible(find_reason(range, demands).map(at => conditions[at]))
+
+  positions = find_reason(range, demands)
+  reason = positions.map(at => conditions[at])
+  prove is_drawn_at(conditions, reason, positions)
+  prove every point: Point {
+    if @meets(reason, point) { meets_chosen(demands, 0, positions, point) }
+  }
+
+  prove every spared in 0..reason.size {
+    any point: Point { range.has(point) and @meets_all_but(reason, spared, point) }
+  } by {
+    prove every point: Point {
+      if meets_others(demands, 0, positions, positions[spared], point) {
+        @meets_all_but(reason, spared, point)
+      }
+    }
+  }
+
+  :impossible(reason)
 }
 
 fn Arrangement.demands(self, conditions: [Condition]) -> List<Demand> {
+  claim fails == conditions.any(((label, _)) => not @rules.has(label))
+  claim if succeeds {
+    result.size == conditions.size and every at, (label, relation) in conditions {
+      @rules.get(label) is some(rule) and result[at] == Demand { equation: rule.equation, relation }
+    }
+  }
+
+  claim every point: Point {
+    if succeeds { meets_all(result, point) == @meets(conditions, point) }
+  }
+
   conditions.map(((label, relation)) => Demand { equation: @rule(label).equation, relation })
 }
 
@@ -453,6 +505,33 @@ pub spec fn Arrangement.is_pattern_of(self, sides: [Side], point: Point) -> Bool
       rule.equation.excess(point) > 0
     }
   }
+}
+
+// Whether the point meets each condition, by its label's own equation, in exact arithmetic.
+pub spec fn Arrangement.meets(self, conditions: [Condition], point: Point) -> Bool {
+  @meets_all_but(conditions, -1, point)
+}
+
+pub spec fn Arrangement.meets_all_but(
+  self,
+  conditions: [Condition],
+  spared: Int,
+  point: Point,
+) -> Bool {
+  every at, (label, relation) in conditions {
+    at == spared or (@rules.get(label) is some(rule) and relation.fits(rule.equation.excess(point)))
+  }
+}
+
+// Whether the reason is some of the conditions, in their order.
+pub spec fn is_drawn_from(conditions: [Condition], reason: [Condition]) -> Bool {
+  any positions: List<Size> { is_drawn_at(conditions, reason, positions) }
+}
+
+pub spec fn is_drawn_at(conditions: [Condition], reason: [Condition], positions: [Size]) -> Bool {
+  positions.size == reason.size
+    and is_rising(positions, 0, conditions.size)
+    and every at, position in positions { reason[at] == conditions[position] }
 }
 
 // Whether the point is strictly above each edge that has the cell above it, and strictly below each

@@ -1,13 +1,22 @@
 // Whether conditions can occur together in a range, and if not, which of them are to blame.
 
 import ./equation { Equation, Point }
+import ./lattice { is_no_later }
 import ./range { Range }
 import ./region { Relation }
 
 // What a condition asks of a point, once its label has been looked up.
 pub data Demand { equation: Equation, relation: Relation }
 
+pub spec fn Demand.holds_at(self, point: Point) -> Bool { @relation.fits(@equation.excess(point)) }
+
+pub spec fn meets_all(demands: [Demand], point: Point) -> Bool {
+  every demand in demands { demand.holds_at(point) }
+}
+
 pub fn Demand.is_met_at(self, point: Point) -> Bool {
+  claim result == @holds_at(point)
+
   match @equation.side_of(point) {
     some(:less) => @relation is :less | :at_most
     none => @relation is :at_most | :equal | :at_least
@@ -18,8 +27,22 @@ pub fn Demand.is_met_at(self, point: Point) -> Bool {
 // Returns the simplest point of the range that meets every demand, or none if there's no such
 // point.
 pub fn sample_meeting(range: Range, demands: [Demand]) -> Point? {
+  claim if result is some(point) { range.has(point) and meets_all(demands, point) }
+  claim every other: Point {
+    if range.has(other) and meets_all(demands, other) {
+      result is some(point) and (not range.is_whole or is_no_later(point, other))
+    }
+  }
+
   var region = range.region()
-  for demand in demands { region.keep(demand.equation, demand.relation) }
+  for at, demand in demands {
+    invariant every point: Point {
+      region.has(point) == (range.is_around(point) and meets_all(demands[..at], point))
+    }
+
+    region.keep(demand.equation, demand.relation)
+  }
+
   range.sample_of(region)
 }
 
@@ -30,27 +53,95 @@ pub fn sample_meeting(range: Range, demands: [Demand]) -> Point? {
 // by bisection, and then the same is asked of those before it. In the plane, no more than three are
 // ever needed, or four for whole points.
 pub fn find_reason(range: Range, demands: [Demand]) -> List<Size> {
+  proved require every point: Point { not (range.has(point) and meets_all(demands, point)) }
+  claim is_rising(result, 0, demands.size)
+  claim every point: Point {
+    not (range.has(point) and meets_chosen(demands, 0, result, point))
+  }
+
+  claim every spared in result {
+    any point: Point {
+      range.has(point) and meets_others(demands, 0, result, spared, point)
+    }
+  }
+
   // The first `enough` demands and those that are `needed` can't be met together.
   var needed = List<Size>(), enough = demands.size
-  while can_meet(range, demands, 0, needed) {
+
+  // For each of those, this has a point that meets the rest, and every demand before it.
+  spec var witnesses: [Point] = []
+  while sample_of_chosen(range, demands, 0, needed) is some(found) {
+    invariant enough <= demands.size and is_rising(needed, enough, demands.size)
+    invariant every point: Point {
+      not (range.has(point) and meets_chosen(demands, enough, needed, point))
+    }
+
+    invariant witnesses.size == needed.size and every at, witness in witnesses {
+      range.has(witness) and meets_others(demands, needed[at], needed, needed[at], witness)
+    }
+
     decreases enough
 
     var too_few = 0
+    spec var witness = found
     while enough - too_few > 1 {
+      invariant 0 <= too_few < enough <= demands.size and is_rising(needed, enough, demands.size)
+      invariant range.has(witness) and meets_chosen(demands, too_few, needed, witness)
+      invariant every point: Point {
+        not (range.has(point) and meets_chosen(demands, enough, needed, point))
+      }
+
       decreases enough - too_few
 
       middle = (too_few + enough) / 2
-      if can_meet(range, demands, middle, needed) { too_few = middle } else { enough = middle }
+      if sample_of_chosen(range, demands, middle, needed) is some(point) {
+        too_few = middle
+        spec witness = point
+      } else {
+        enough = middle
+      }
     }
 
     needed.insert(0, too_few)
+    spec witnesses = [witness] + witnesses
     enough = too_few
   }
 
   needed
 }
 
-// Whether the first `count` demands can be met along with those at the other positions.
-fn can_meet(range: Range, demands: [Demand], count: Size, others: [Size]) -> Bool {
-  sample_meeting(range, demands[..count] + others.map(at => demands[at])) is not none
+// Returns a point that meets the first `count` demands, and those at the other positions.
+fn sample_of_chosen(range: Range, demands: [Demand], count: Size, others: [Size]) -> Point? {
+  claim if result is some(point) {
+    range.has(point) and meets_chosen(demands, count, others, point)
+  } else {
+    every point: Point {
+      not (range.has(point) and meets_chosen(demands, count, others, point))
+    }
+  }
+
+  sample_meeting(range, demands[..count] + others.map(at => demands[at]))
+}
+
+pub spec fn is_rising(positions: [Size], from: Int, end: Int) -> Bool {
+  every at, position in positions {
+    from <= position < end and every before in 0..at { positions[before] < position }
+  }
+}
+
+pub spec fn meets_chosen(demands: [Demand], count: Int, others: [Size], point: Point) -> Bool {
+  meets_others(demands, count, others, -1, point)
+}
+
+// The same, apart from the demand at one position.
+pub spec fn meets_others(
+  demands: [Demand],
+  count: Int,
+  others: [Size],
+  spared: Int,
+  point: Point,
+) -> Bool {
+  every at, demand in demands {
+    if at != spared and (at < count or others.has(at)) { demand.holds_at(point) }
+  }
 }
