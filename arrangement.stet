@@ -12,7 +12,7 @@ import ./geometry/fraction
 import ./geometry/lattice { is_no_later }
 import ./geometry/level { cut_level, is_along_lines, is_chain, trace_level }
 import ./geometry/mesh { Half, Mesh, lines_are_distinct }
-import ./geometry/places { find_occurrences, sample_in }
+import ./geometry/places { find_occurrences, is_in_place, order_of, sample_in }
 import ./geometry/range as ranges
 import ./geometry/region
 import ./geometry/sample { sample_point }
@@ -295,13 +295,32 @@ pub fn Arrangement.cells_where(self, outcomes: [(Str, Side)]) -> List<CellId> fa
 // those points. The cells come first, then the edges and then the vertices, each in order of id.
 pub fn Arrangement.occurrences(self, range: Range, conditions: [Condition] = []) -> List<Occurrence>
     fails UnknownLabel {
+  claim fails == conditions.any(((label, _)) => not @rules.has(label))
+  claim if succeeds {
+    every each in result {
+      range.has(each.sample)
+        and is_in_place(@mesh, each.place, each.sample)
+        and @meets(conditions, each.sample)
+    }
+  }
+
+  claim if succeeds {
+    every at in 1..result.size { order_of(result[at - 1].place) <= order_of(result[at].place) }
+  }
+
   find_occurrences(@mesh, range, @demands(conditions))
 }
 
 // Returns a place's outcome for each rule, in the order in which they were added.
 pub fn Arrangement.outcomes(self, place: Place) -> List<Outcome> {
+  claim any point: Point {
+    is_in_place(@mesh, place, point) and @are_outcomes_at(result, point)
+  }
+
   point = sample_in(@mesh, ranges.Range.unlimited(), place) else panic("a place has a point")
-  @rules.map((_, rule) => outcome_at(rule.equation, point))
+  outcomes = @rules.map((_, rule) => outcome_at(rule.equation, point))
+  prove @are_outcomes_at(outcomes, point)
+  outcomes
 }
 
 fn outcome_at(line: Equation, point: Point) -> Outcome {
@@ -503,6 +522,17 @@ pub spec fn Arrangement.is_pattern_of(self, sides: [Side], point: Point) -> Bool
       rule.equation.excess(point) < 0
     } else {
       rule.equation.excess(point) > 0
+    }
+  }
+}
+
+// The same for outcomes, which may be ties.
+pub spec fn Arrangement.are_outcomes_at(self, outcomes: [Outcome], point: Point) -> Bool {
+  outcomes.size == @rules.size and every at, rule in @rules.values() {
+    match outcomes[at] {
+      :less => rule.equation.excess(point) < 0
+      :equal => rule.equation.excess(point) == 0
+      :greater => rule.equation.excess(point) > 0
     }
   }
 }

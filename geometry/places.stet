@@ -1,14 +1,49 @@
 // Finds the cells, edges and vertices that have points in a range, and the simplest of those.
 
-import ./equation { Point }
+import ./equation { Equation, Point }
+import ./fraction { precedes }
 import ./mesh { CellId, EdgeId, Half, Mesh }
 import ./range { Range }
-import ./region { Region }
-import ./verdict { Demand, sample_meeting }
+import ./region { Region, difference }
+import ./verdict { Demand, meets_all, sample_meeting }
 import ./walk { Place, locate }
 
 // A place, with the simplest of its points that a question allows.
 pub data Occurrence { place: Place, sample: Point }
+
+// Whether a point is strictly within a cell's edges, on an edge's line and strictly between its
+// ends, or at a vertex.
+pub spec fn is_in_place(mesh: Mesh, place: Place, point: Point) -> Bool {
+  match place {
+    :cell(id) => mesh.is_inside(id, point)
+    :edge(id) => is_along_edge(mesh, id, point)
+    :vertex(id) =>
+      difference(point.x, mesh.point(id).x) == 0 and difference(point.y, mesh.point(id).y) == 0
+  }
+}
+
+spec fn is_along_edge(mesh: Mesh, id: EdgeId, point: Point) -> Bool {
+  mesh.edges.get(Int(id)) is some(edge)
+    and mesh.lines.get(Int(edge.line)) is some(line)
+    and line.equation.excess(point) == 0
+    and (edge.start is not some(start) or comes_before(line.equation, mesh.point(start), point))
+    and (edge.end is not some(end) or comes_before(line.equation, point, mesh.point(end)))
+}
+
+spec fn comes_before(line: Equation, one: Point, other: Point) -> Bool {
+  if line.b == 0 { precedes(one.y, other.y) } else { precedes(one.x, other.x) }
+}
+
+// Whether the sample is in the range and in its place, and meets every demand.
+pub spec fn occurs_at(
+  mesh: Mesh,
+  range: Range,
+  demands: [Demand],
+  place: Place,
+  sample: Point,
+) -> Bool {
+  range.has(sample) and is_in_place(mesh, place, sample) and meets_all(demands, sample)
+}
 
 // Returns each place that has points in the range that meet every demand: the cells, the edges and
 // then the vertices, each in order of id.
@@ -17,6 +52,8 @@ pub data Occurrence { place: Place, sample: Point }
 // other, and it's enough to spread out from one of them.
 pub fn find_occurrences(mesh: Mesh, range: Range, demands: [Demand]) -> List<Occurrence> {
   proved require mesh.is_linked(mesh.lines.size)
+  claim every each in result { occurs_at(mesh, range, demands, each.place, each.sample) }
+  claim every at in 1..result.size { order_of(result[at - 1].place) <= order_of(result[at].place) }
 
   first = locate(mesh, sample_meeting(range, demands) else return [])
   limits = range.with_fractions()
@@ -24,6 +61,8 @@ pub fn find_occurrences(mesh: Mesh, range: Range, demands: [Demand]) -> List<Occ
 
   // allow(may-not-terminate): a place is only pushed the first time that it's seen.
   while pending.pop() is some(place) {
+    invariant every each in found { occurs_at(mesh, range, demands, each.place, each.sample) }
+
     point = sample_meeting_in(mesh, limits, demands, place) else continue
     for next in touching(mesh, place) {
       if seen.add(next) { pending.push(next) }
@@ -37,7 +76,7 @@ pub fn find_occurrences(mesh: Mesh, range: Range, demands: [Demand]) -> List<Occ
   found
 }
 
-fn order_of(place: Place) -> (Int, Int) {
+pub fn order_of(place: Place) -> (Int, Int) {
   match place {
     :cell(id) => (0, Int(id))
     :edge(id) => (1, Int(id))
@@ -69,12 +108,19 @@ fn touching(mesh: Mesh, place: Place) -> List<Place> {
 
 // No line crosses a place, so its points all meet a demand if one of them does.
 fn sample_meeting_in(mesh: Mesh, range: Range, demands: [Demand], place: Place) -> Point? {
+  claim if result is some(sample) { occurs_at(mesh, range, demands, place, sample) }
+
   sample = try sample_in(mesh, range, place)
   if demands.all(demand => demand.is_met_at(sample)) { sample } else { none }
 }
 
 // Returns the simplest point that a place has in the range, or none if it has none there.
 pub fn sample_in(mesh: Mesh, range: Range, place: Place) -> Point? {
+  claim if result is some(sample) { range.has(sample) and is_in_place(mesh, place, sample) }
+  claim every point: Point {
+    if range.has(point) and is_in_place(mesh, place, point) { result is not none }
+  }
+
   var region = range.region()
   match place {
     :cell(id) => keep_cell(mesh, edit region, id)
@@ -90,7 +136,18 @@ pub fn sample_in(mesh: Mesh, range: Range, place: Place) -> Point? {
 }
 
 fn keep_cell(mesh: Mesh, edit region: Region, cell: CellId) {
-  for half in mesh.cells[cell].boundary {
+  claim every point: Point {
+    region.has(point) == ((old region).has(point) and mesh.is_inside(cell, point))
+  }
+
+  boundary = mesh.cells[cell].boundary
+  for at, half in boundary {
+    invariant every point: Point {
+      region.has(point)
+        == ((old region).has(point)
+          and every each in boundary[..at] { mesh.is_left_of(each, point) })
+    }
+
     line = mesh.equation_of(half.edge)
     is_greater = (line.position(:greater) == :above) == half.is_forward
     region.keep(line, if is_greater { :greater } else { :less })
@@ -99,6 +156,10 @@ fn keep_cell(mesh: Mesh, edit region: Region, cell: CellId) {
 
 // An edge runs to the right, or else upward, and doesn't include its ends.
 fn keep_edge(mesh: Mesh, edit region: Region, id: EdgeId) {
+  claim every point: Point {
+    region.has(point) == ((old region).has(point) and is_along_edge(mesh, id, point))
+  }
+
   (edge, line) = (mesh.edges[id], mesh.equation_of(id))
   region.keep(line, :equal)
   if line.is_vertical() {
