@@ -10,7 +10,7 @@ part proofs/ranks
 import ./geometry/equation { is_same_line, same_line_is_transitive, side_by_sign }
 import ./geometry/fraction
 import ./geometry/lattice { is_no_later }
-import ./geometry/level { cut_level, is_along_lines, is_chain, trace_level }
+import ./geometry/level { cut_level, is_along_lines, is_chain, is_chain_between, trace_level }
 import ./geometry/mesh { Half, Mesh, lines_are_distinct }
 import ./geometry/places { find_occurrences, is_in_place, order_of, sample_in }
 import ./geometry/range as ranges
@@ -483,11 +483,21 @@ pub fn Arrangement.level_in(
   k: Int,
   counting: Counting = :lines,
 ) -> List<Piece>? {
+  claim (result is not none) == (1 <= k <= @sloped_count(counting))
+  claim if result is some(pieces) {
+    is_chain_between(pieces, range.lowest_x, range.highest_x) and is_along_lines(@mesh, pieces)
+  }
+
   cut_level(@mesh, try @level(k, counting), range)
 }
 
 // The same for the median.
 pub fn Arrangement.median_in(self, range: Range, counting: Counting = :lines) -> List<Piece>? {
+  claim (result is none) == (@sloped_count(counting) == 0)
+  claim if result is some(pieces) {
+    is_chain_between(pieces, range.lowest_x, range.highest_x) and is_along_lines(@mesh, pieces)
+  }
+
   cut_level(@mesh, try @median(counting), range)
 }
 

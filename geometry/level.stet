@@ -90,9 +90,25 @@ fn pick(lines: [LineId], rank: Int, weight: fn(LineId) -> Size) -> (Size, Int)? 
   none
 }
 
+// Whether the pieces run from one x to another, each taking over where another line's ends. An x
+// that's none is at infinity.
+pub spec fn is_chain_between(pieces: [Piece], from: Fraction?, to: Fraction?) -> Bool {
+  pieces.size > 0
+    and identical(pieces[0].start?.x, from)
+    and identical(pieces[pieces.size - 1].end?.x, to)
+    and every at in 1..pieces.size {
+      pieces[at].start is not none
+        and identical(pieces[at].start, pieces[at - 1].end)
+        and pieces[at].line != pieces[at - 1].line
+    }
+}
+
 // Cuts a whole chain to a range's limits on x. If they're equal, what's left is a point of the
 // piece that goes on to the right.
 pub fn cut_level(mesh: Mesh, take pieces: List<Piece>, range: Range) -> List<Piece> {
+  proved require is_chain(pieces) and is_along_lines(mesh, pieces)
+  claim is_chain_between(result, range.lowest_x, range.highest_x) and is_along_lines(mesh, result)
+
   if range.lowest_x is some(x) { start_at(mesh, edit pieces, x) }
   if range.highest_x is some(x) {
     end_at(mesh, edit pieces, x)
@@ -103,6 +119,9 @@ pub fn cut_level(mesh: Mesh, take pieces: List<Piece>, range: Range) -> List<Pie
 }
 
 fn start_at(mesh: Mesh, edit pieces: List<Piece>, x: Fraction) {
+  proved require is_chain(pieces) and is_along_lines(mesh, pieces)
+  claim is_chain_between(pieces, x, none) and is_along_lines(mesh, pieces)
+
   first = pieces.find_where(piece => piece.end is not some(end) or x.is_less_than(end.x))
     else panic("the last piece has no end")
   pieces.remove_range(0, first)
@@ -115,6 +134,11 @@ fn start_at(mesh: Mesh, edit pieces: List<Piece>, x: Fraction) {
 }
 
 fn end_at(mesh: Mesh, edit pieces: List<Piece>, x: Fraction) {
+  proved require pieces.size > 0
+    and is_chain_between(pieces, pieces[0].start?.x, none)
+    and is_along_lines(mesh, pieces)
+  claim is_chain_between(pieces, (old pieces)[0].start?.x, x) and is_along_lines(mesh, pieces)
+
   last = pieces.find_where(piece => piece.end is not some(end) or not end.x.is_less_than(x))
     else panic("the last piece has no end")
   pieces.truncate(last + 1)
