@@ -132,8 +132,8 @@ pub fn simplest_between(low: Fraction?, high: Fraction?) -> Fraction {
   zero
 }
 
-// Follows the continued fractions of the bounds to the first term where they differ. Each step maps
-// x to 1 / (x - whole), which swaps the bounds and keeps a fraction in lowest terms.
+// Follows the continued fractions of the bounds to the first term where they differ, and then works
+// back. Each step of that keeps a fraction in lowest terms.
 fn simplest_above(low: Fraction, high: Fraction?) -> Fraction {
   proved require low.top() >= 0 and if high is some(bound) { precedes(low, bound) }
   claim precedes(low, result) and result.top() > 0
@@ -143,51 +143,118 @@ fn simplest_above(low: Fraction, high: Fraction?) -> Fraction {
   }
 
   claim terminates
-  decreases low.bottom() + if high is some(bound) { bound.bottom() } else { 0 }
 
-  division = low.numerator.div_rem_floor(low.denominator) else panic("a denominator isn't 0")
-  whole = division.quotient
-  next_whole = Fraction { numerator: whole.add_int(1), denominator: Integer.from_int(1) }
-  prove every other: Ratio {
-    if other.is_between(low, high) {
-      other.top > whole.value() * other.bottom and other.top > whole.value()
+  var (terms, simplest) = shared_terms(low, high)
+  for at, term in reverse terms {
+    invariant simplest.top() > 0
+      and simplest.ratio().after_terms(terms[..at]).is_simplest(low, high)
+
+    numerator = term.mul(simplest.numerator).add(simplest.denominator)
+    simplest = Fraction { numerator, denominator: take simplest.numerator }
+  }
+
+  simplest
+}
+
+// Returns the terms that the bounds' continued fractions share, and the least whole number that can
+// end them. Each step maps x to 1 / (x - whole), which swaps the bounds. It's a loop because a
+// range's limits can share more terms than the stack has room for.
+fn shared_terms(low: Fraction, high: Fraction?) -> (List<Integer>, Fraction) {
+  proved require low.top() >= 0 and if high is some(bound) { precedes(low, bound) }
+  claim result.1.top() > 0 and every term in result.0 { term.value() >= 0 }
+  claim result.1.ratio().after_terms(result.0).is_simplest(low, high)
+  claim terminates
+
+  var terms = List<Integer>(), from = copy low, to = copy high
+  loop {
+    invariant from.top() >= 0 and if to is some(bound) { precedes(from, bound) }
+    invariant every term in terms { term.value() >= 0 }
+    invariant every inner: Ratio {
+      if inner.is_simplest(from, to) { inner.after_terms(terms).is_simplest(low, high) }
     }
-  } by {
-    past_whole(low, whole.value(), other)
+
+    decreases from.bottom() + if to is some(bound) { bound.bottom() } else { 0 }
+
+    division = from.numerator.div_rem_floor(from.denominator) else panic("a denominator isn't 0")
+    whole = take division.quotient
+    prove every other: Ratio {
+      if other.is_between(from, to) { other.top > whole.value() }
+    } by {
+      past_whole(from, whole.value(), other)
+    }
+
+    // The next whole number is between the bounds if the upper one is more than 1 past this one.
+    bound = to else return (terms, Fraction.whole(whole.add_int(1)))
+    inner_low = bound.inverse_past(whole) else panic("the upper bound is above the lower one")
+    if inner_low.numerator.compare(inner_low.denominator) < 0 {
+      return (terms, Fraction.whole(whole.add_int(1)))
+    }
+
+    inner_high = from.inverse_past(whole)
+    prove every inner: Ratio {
+      if inner.is_simplest(inner_low, inner_high) {
+        inner.after_terms(terms + [whole]).is_simplest(low, high)
+      }
+    } by {
+      a_step_keeps_the_simplest(from, bound, whole, inner_low, inner_high, inner)
+      prove inner.after_terms(terms + [whole]) == inner.after_term(whole).after_terms(terms)
+    }
+
+    terms.push(whole)
+    from = inner_low
+    to = inner_high
   }
+}
 
-  bound = high else return next_whole
-  if next_whole.is_less_than(bound) { return next_whole }
-
-  inner_low = bound.inverse_past(whole) else panic("the upper bound is above the lower one")
-  inner_high = low.inverse_past(whole)
-
-  // allow(deep-input): each level is a step of Euclid's algorithm, so there are under two per bit.
-  inner = simplest_above(inner_low, inner_high)
-  simplest = Fraction {
-    numerator: whole.mul(inner.numerator).add(inner.denominator),
-    denominator: copy inner.numerator,
+// Whether this is positive, and the simplest fraction between the bounds.
+spec fn Ratio.is_simplest(self, low: Fraction, high: Fraction?) -> Bool {
+  @top > 0 and @is_between(low, high) and every other: Ratio {
+    if other.is_between(low, high) { @bottom <= other.bottom and @top <= other.top }
   }
+}
 
-  // `inner` is between the inverted bounds, which says just that `simplest` is between the bounds.
+// term + 1 / self.
+spec fn Ratio.after_term(self, term: Integer) -> Ratio {
+  Ratio { top: term.value() * @top + @bottom, bottom: @top }
+}
+
+// The continued fraction that has these terms, and then this number.
+spec fn Ratio.after_terms(self, terms: [Integer]) -> Ratio {
+  last = terms.last() else return self
+  @after_term(last).after_terms(terms[..terms.size - 1])
+}
+
+proof fn a_step_keeps_the_simplest(
+  low: Fraction,
+  high: Fraction,
+  whole: Integer,
+  inner_low: Fraction,
+  inner_high: Fraction?,
+  inner: Ratio,
+) {
+  require 0 <= whole.value(), whole.value() * low.bottom() <= low.top()
+  require high.has_inverse_past(whole, inner_low), low.has_inverse_past(whole, inner_high)
+  require inner.is_simplest(inner_low, inner_high)
+  claim inner.after_term(whole).is_simplest(low, high)
+
+  // `inner` is between the inverted bounds, which says just that `outer` is between the bounds.
+  spec outer = inner.after_term(whole)
   spec excess = low.top() - whole.value() * low.bottom()
-  prove excess >= 0
-  prove inner.top() * excess < low.bottom() * inner.bottom()
-  prove inner.top() * (bound.top() - whole.value() * bound.bottom())
-    > bound.bottom() * inner.bottom()
+  prove inner.top * excess < low.bottom() * inner.bottom
+  prove inner.top * (high.top() - whole.value() * high.bottom()) > high.bottom() * inner.bottom
+  prove outer.top > 0 and outer.is_between(low, high)
 
   // The same step takes any other fraction between the bounds to one that's no simpler than
   // `inner`.
   prove every other: Ratio {
-    if other.is_between(low, high) { simplest.is_as_simple_as(other) }
+    if other.is_between(low, high) { outer.bottom <= other.bottom and outer.top <= other.top }
   } by {
+    past_whole(low, whole.value(), other)
     spec inverted = Ratio { top: other.bottom, bottom: other.top - whole.value() * other.bottom }
     prove inverted.is_between(inner_low, inner_high)
-    prove inner.top() <= inverted.top and inner.bottom() <= inverted.bottom
-    prove whole.value() * inner.top() <= whole.value() * other.bottom
+    prove inner.top <= inverted.top and inner.bottom <= inverted.bottom
+    prove whole.value() * inner.top <= whole.value() * other.bottom
   }
-
-  simplest
 }
 
 proof fn past_whole(low: Fraction, whole: Int, other: Ratio) {
@@ -199,15 +266,19 @@ proof fn past_whole(low: Fraction, whole: Int, other: Ratio) {
 
 // Returns 1 / (self - whole), or none unless self is the greater.
 fn Fraction.inverse_past(self, whole: Integer) -> Fraction? {
-  spec past = @top() - whole.value() * @bottom()
-  claim if result is some(inverse) {
-    inverse.top() == @bottom() and inverse.bottom() == past
-  } else {
-    past <= 0
-  }
+  claim @has_inverse_past(whole, result)
 
   excess = @numerator.sub(whole.mul(@denominator))
   if excess.sign() > 0 { Fraction { numerator: @denominator, denominator: excess } } else { none }
+}
+
+spec fn Fraction.has_inverse_past(self, whole: Integer, inverse: Fraction?) -> Bool {
+  past = @top() - whole.value() * @bottom()
+  if inverse is some(known) {
+    known.top() == @bottom() and known.bottom() == past
+  } else {
+    past <= 0
+  }
 }
 
 fn Fraction.negated(self) -> Fraction {

@@ -1,4 +1,5 @@
 import arrangement { Arrangement, Condition, Fraction, Range, UnknownLabel }
+import big { Integer }
 import ./helpers { Figure, Wishes, arrange, arrange_shuffled, conditions_on, labeled, workshop }
 import ./ranges { Frame }
 import ./ties_model { expect_sample, is_met_at, system_of }
@@ -77,6 +78,24 @@ test "a reason for whole points can need four conditions" {
   diamond: List<Condition> = [("a", :greater), ("b", :less), ("c", :greater), ("d", :less)]
   expect answer(plane, Range(), diamond) == "(0, 1/2)"
   expect plane.verdict(Range(is_whole: true), diamond) == :impossible(diamond)
+}
+
+test "a range's limits may be far beyond any Int" {
+  huge = Integer.from_int(10).pow(300)
+  (low, high) =
+    (Fraction.of_big(huge, Integer.from_int(3)), Fraction.of_big(huge, Integer.from_int(1)))
+  plane = labeled([("mix", 1, 2, 1)])
+  x = "3".repeat(299) + "5"
+  y = "-1" + "6".repeat(298) + "7"
+  expect answer(plane, Range(low, high, is_whole: true), [("mix", :equal)]) == "({x}, {y})"
+}
+
+// Ratios of Fibonacci numbers have the longest continued fractions.
+test "a range's limits may agree for thousands of digits" {
+  var a = Integer.from_int(1), b = Integer.from_int(1)
+  for _ in 0..10_000 { (a, b) = (b, a.add(b)) }
+  (high, low) = (Fraction.of_big(a, b), Fraction.of_big(b, a.add(b)))
+  expect answer(workshop(), Range(low, high), []) == "({high}, 0)"
 }
 
 fn is_in_order_within(some_of: [Condition], all_of: [Condition]) -> Bool {
