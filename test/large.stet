@@ -197,6 +197,14 @@ fn check_verdicts(plane: Arrangement) {
   }
 }
 
+fn check_outcomes(plane: Arrangement) {
+  for step in 0..1000 {
+    edge = plane.edge(EdgeId(step * plane.edge_count() / 1000))
+    ties = plane.outcomes(:edge(edge.id)).count(outcome => outcome == :equal)
+    check(ties == plane.line(edge.line).labels.size, "an edge is equal for just its own labels")
+  }
+}
+
 fn check_cut_median(plane: Arrangement) {
   (low, high) = (Fraction(-1, 3), Fraction(500))
   pieces = plane.median_in(square(low, high)) else panic("there's a median")
@@ -222,6 +230,7 @@ fn main() {
     timed("one cell in 200, and locating it", () => check_samples(plane))
     timed("every level", () => check_levels(plane))
     timed("a cut median", () => check_cut_median(plane))
+    timed("the outcomes of 1,000 edges", () => check_outcomes(plane))
     check_verdicts(plane)
     timed("a small range", () => check_small_range(plane))
     check_whole_places(plane)
