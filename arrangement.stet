@@ -12,7 +12,7 @@ import ./geometry/fraction
 import ./geometry/lattice { is_no_later }
 import ./geometry/level { cut_level, is_along_lines, is_chain, is_chain_between, trace_level }
 import ./geometry/mesh { Half, Mesh, lines_are_distinct }
-import ./geometry/places { find_occurrences, is_in_place, order_of, sample_in }
+import ./geometry/places { find_occurrences, is_in_order, is_in_place, sample_in }
 import ./geometry/range as ranges
 import ./geometry/region
 import ./geometry/sample { sample_point }
@@ -305,7 +305,7 @@ pub fn Arrangement.occurrences(self, range: Range, conditions: [Condition] = [])
   }
 
   claim if succeeds {
-    every at in 1..result.size { order_of(result[at - 1].place) <= order_of(result[at].place) }
+    every at in 1..result.size { is_in_order(result[at - 1].place, result[at].place) }
   }
 
   find_occurrences(@mesh, range, @demands(conditions))

@@ -45,6 +45,15 @@ pub spec fn occurs_at(
   range.has(sample) and is_in_place(mesh, place, sample) and meets_all(demands, sample)
 }
 
+// Cells come first, then edges and then vertices, each by id.
+pub spec fn is_in_order(first: Place, second: Place) -> Bool {
+  match first {
+    :cell(id) => second is not :cell(other) or id <= other
+    :edge(id) => second is :vertex(_) or (second is :edge(other) and id <= other)
+    :vertex(id) => second is :vertex(other) and id <= other
+  }
+}
+
 // Returns each place that has points in the range that meet every demand: the cells, the edges and
 // then the vertices, each in order of id.
 //
@@ -53,7 +62,7 @@ pub spec fn occurs_at(
 pub fn find_occurrences(mesh: Mesh, range: Range, demands: [Demand]) -> List<Occurrence> {
   proved require mesh.is_linked(mesh.lines.size)
   claim every each in result { occurs_at(mesh, range, demands, each.place, each.sample) }
-  claim every at in 1..result.size { order_of(result[at - 1].place) <= order_of(result[at].place) }
+  claim every at in 1..result.size { is_in_order(result[at - 1].place, result[at].place) }
 
   first = locate(mesh, sample_meeting(range, demands) else return [])
   limits = range.with_fractions()
@@ -76,7 +85,7 @@ pub fn find_occurrences(mesh: Mesh, range: Range, demands: [Demand]) -> List<Occ
   found
 }
 
-pub fn order_of(place: Place) -> (Int, Int) {
+fn order_of(place: Place) -> (Int, Int) {
   match place {
     :cell(id) => (0, Int(id))
     :edge(id) => (1, Int(id))
