@@ -1,11 +1,11 @@
 # arrangement
 
-A Stet package that builds the exact subdivision of the plane by a set of lines. Add linear rules in x and y, and it tells you which combinations of outcomes can really occur, with a point for each. It also gives the vertices and edges, walks between cells, and traces the median or any other ranked line.
+A Stet package that builds the exact subdivision of the plane by a set of lines. Add linear rules in x and y, and it tells you which combinations of outcomes can really occur, with a point for each. It also gives the vertices and edges, walks between cells, and traces the median or any other ranked line. Questions can be held to a range of x and y, to whole numbers, and to conditions such as "at most".
 
 Add it with `stet add DIR geometry/arrangement`, where DIR is this folder.
 
 ```stet
-import geometry/arrangement { Arrangement }
+import geometry/arrangement { Arrangement, Fraction, Range }
 
 fn main() {
   var plane = Arrangement()
@@ -22,6 +22,25 @@ fn main() {
 
   // The middle line is wood all the way, since the three meet at (3, 2).
   for piece in plane.median() else [] { Console.print("{plane.line(piece.line).labels}") }
+
+  // Real inputs are whole, aren't negative, and have at most 5 of x.
+  range = Range(lowest_x: Fraction(0), highest_x: Fraction(5), lowest_y: Fraction(0), is_whole: true)
+
+  // Four places are within every limit, such as "[less, less, equal] at (1, 3)".
+  for each in plane.occurrences(range, [("wood", :at_most), ("hours", :at_most), ("space", :at_most)]) {
+    Console.print("{plane.outcomes(each.place)} at {each.sample}")
+  }
+
+  // These can't occur together, and the reason is wood and hours.
+  match plane.verdict(range, [("wood", :at_most), ("hours", :greater), ("space", :at_most)]) {
+    :possible(sample) => Console.print("as at {sample}")
+    :impossible(reason) => Console.print("not {reason}")
+  }
+
+  // The middle line runs from (0, 4) to (5, 2/3).
+  for piece in plane.median_in(range) else [] {
+    if piece.start is some(start) and piece.end is some(end) { Console.print("{start} to {end}") }
+  }
 }
 ```
 
@@ -48,8 +67,36 @@ Vertical lines have no rank, and the median of an even number of lines is the lo
 
 Read edges and cells after the last `add`, since a new line leaves an old id with just one part of what it cuts. Lines and vertices keep their ids. An id that's out of range panics.
 
+## Ranges and conditions
+`Range(lowest_x, highest_x, lowest_y, highest_y, is_whole)` says which inputs a question is about. Each limit is a Fraction, is included, and may be left out. It fails if a lowest is above its highest. `Range.unlimited()` has every point. A range adds no line, side or rank.
+
+A `Condition` is a label with `:less`, `:at_most`, `:equal`, `:at_least` or `:greater`, as that label's own a·x + b·y is to its c. A label may come more than once, and a call fails for an unknown one. A `Place` is `:cell(id)`, `:edge(id)` or `:vertex(id)`, and an edge doesn't include its ends.
+
+| Call | What it answers |
+|-|-|
+| `occurrences(range, conditions)` | **What can occur?** Each place that has points in the range that meet all the conditions, with the sample of those points. Cells come first, then edges, then vertices, each in order of id. |
+| `outcomes(place)` | **What happens there?** `:less`, `:equal` or `:greater` for each label, in the order they were added. |
+| `verdict(range, conditions)` | **Can these occur together?** `:possible(sample)`, or `:impossible(reason)`. A reason is some of the conditions, in the order given, that can't occur together in the range, but could without any one of them. It's empty if the range has no point. |
+| `level_in(range, k)`, `median_in(range)` | **Which line ranks kth here?** The chain, cut exactly at the range's limits on x, with just the edges that it runs along. The rest of the range doesn't apply. If the limits are equal, it's one piece with no edges, on the line that has the rank just to the right. Both take `counting`. |
+
+A sample is the simplest of the points, as for a cell. Among whole points it has the x nearest 0, the positive one on a tie, and then the y nearest 0.
+
 ## Speed
 Adding a line to n others visits O(n) edges, and n lines make up to about n²/2 cells. Measured with 1,000 lines and 500,501 cells, building takes 0.7 s, and tracing a level 1 to 3 ms. Sides aren't stored, so each `cell(id)` takes about 35 µs there, and `cells()` would return half a billion of them. At that size, ask for one cell at a time.
+
+These were measured by test/large.stet, with 1,000 lines whose coefficients are up to a million:
+
+| Question | Time |
+|-|-|
+| `occurrences` in a small range that has 365 places | 1 ms |
+| `occurrences` with 1,000 conditions that one cell meets | under 1 ms |
+| `occurrences` for whole x and y from 0 to 10, a range that 473,000 places overlap | 1.4 s |
+| `occurrences` with no limits, which lists all 2,000,001 places | 4.5 s, and 650 MB in all |
+| `outcomes` of a place | 15 µs |
+| `verdict` on 1,000 conditions | under 1 ms for a sample, and 3 ms for a reason |
+| `median_in` | 2 ms |
+
+`occurrences` visits the places that would occur if fractions were allowed, and those beside them, and tests each against every condition. Whole points aren't searched for one by one, so a range's width or a sample's distance only costs as much as its digits.
 
 ## What's proved
 The proofs cover all coefficients, in exact arithmetic, for calls that return. They stop short of the threading's geometry: **that the cells have exactly the patterns that can occur, once each, is only tested.** So are an edge's ends, a vertex's lines and edges, and whether a cell is bounded.
@@ -65,10 +112,15 @@ The proofs cover all coefficients, in exact arithmetic, for calls that return. T
 - **Ranks.** `rank_count` is the number of lines, or of labels, that aren't vertical. `level(k)` has a chain just when k is from 1 to that, and `median` is the level of the lower middle rank.
 - **Side tests.** The test of which side of a line a point or a crossing is on is exact. The point that's worked out for two crossing lines is on both.
 - **Lists.** `cells`, `edges`, `vertices` and `lines` each return just what a lookup of every id would, in order.
-- `side` and `cells_where` fail just when a label is unknown. Which cells `cells_where` returns is only tested.
+- **Ranges.** `Range` fails just when a lowest is above its highest, and otherwise keeps what it was given.
+- **Verdicts.** A verdict's sample is in the range and meets every condition. Conditions are impossible only when no point of the range meets them. A reason is some of them, in order, and no point of the range meets it, but one does if any one condition is left out. A whole sample is the simplest. That a sample with fractions is the simplest is only tested.
+- **Occurrences.** Each sample is in the range and meets every condition. It's strictly within its cell's edges, or on its edge's line and strictly between its ends, or at its vertex. The list is in order. **That no place is left out or listed twice is only tested,** and so is that its sample is the simplest.
+- **Outcomes.** They're exactly those of some point in the place. That they hold all over it is only tested.
+- **Cut levels.** `level_in` and `median_in` have a chain just when `level` and `median` do. It starts and ends at the limits on x, and each piece starts where the one before ends, with both ends on its line. Which pieces and edges are kept, and that none has zero length, are only tested.
+- `side`, `cells_where`, `occurrences` and `verdict` fail just when a label is unknown. Which cells `cells_where` returns is only tested.
 
 ## What's checked on every call
-A sample is only returned if its cell's edges leave room for one, and a pattern only if the sample is on no line. A path is only returned if it ends at its goal, and `locate` only returns a vertex that's at the point. Each would otherwise panic, as would an id that's out of range. That no valid call panics or loops forever is only tested.
+A sample is only returned if its cell's edges leave room for one, and a pattern only if the sample is on no line. A path is only returned if it ends at its goal, and `locate` only returns a vertex that's at the point. A search for a sample in a range checks that two lines are to blame for each x that has no room, and `outcomes` that its place has a point. Each would otherwise panic, as would an id that's out of range. That no valid call panics or loops forever is only tested.
 
 ## What's only tested
 The generated tests of the public calls use up to nine lines, at six scales: coefficients from -3 to 3, two huge changes of coordinates that keep their coincidences, huge lines that only just miss those coincidences, the least and greatest Ints mixed with -1, 0 and 1, and up to five lines with any Ints.
@@ -78,6 +130,9 @@ The generated tests of the public calls use up to nine lines, at six scales: coe
 - Edges run from vertex to vertex along their lines, and counterclockwise around each vertex and each cell. A vertex's lines are in order of slope.
 - Neighbors, paths, `locate`, `cells_where` and levels agree with plain searches and sorts.
 - After each `add`, a vertex's id names the same point, and an edge's or a cell's names a part of what it did.
+- In ranges whose limits are small fractions or pass through vertices, each combination of outcomes that can occur is listed once, with its simplest sample, and a verdict has the simplest sample. Both are compared with an elimination that allows ties. For whole numbers that only tries x from -6 to 6, so the search for whole points is also compared with trying each one from -40 to 40.
+- The order of the lines changes no sample in a range, and no verdict.
+- A cut level is the part of the whole one that's between the limits.
 - Fractions are in lowest terms.
 - Each call that takes an id panics if it's out of range.
-- test/large.stet builds seven kinds of arrangement of 1,000 lines, one with vertical lines. It checks their counts and crossings, and some of their samples and ranks. With 150 lines, it checks the counts too, that all patterns are distinct, that every step changes the sides of just one line, and some paths and searches.
+- test/large.stet builds seven kinds of arrangement of 1,000 lines, one with vertical lines. It checks their counts and crossings, and some of their samples, ranks, verdicts and occurrences. With 150 lines, it checks the counts too, that every place occurs, that all patterns are distinct, that every step changes the sides of just one line, and some paths and searches.
