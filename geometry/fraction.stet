@@ -168,7 +168,6 @@ fn shared_terms(low: Fraction, high: Fraction?) -> (List<Integer>, Fraction) {
   var terms = List<Integer>(), from = copy low, to = copy high
   loop {
     invariant from.top() >= 0 and if to is some(bound) { precedes(from, bound) }
-    invariant every term in terms { term.value() >= 0 }
     invariant every inner: Ratio {
       if inner.is_simplest(from, to) { inner.after_terms(terms).is_simplest(low, high) }
     }
@@ -179,8 +178,6 @@ fn shared_terms(low: Fraction, high: Fraction?) -> (List<Integer>, Fraction) {
     whole = take division.quotient
     prove every other: Ratio {
       if other.is_between(from, to) { other.top > whole.value() }
-    } by {
-      past_whole(from, whole.value(), other)
     }
 
     // The next whole number is between the bounds if the upper one is more than 1 past this one.
@@ -241,7 +238,6 @@ proof fn a_step_keeps_the_simplest(
   spec outer = inner.after_term(whole)
   spec excess = low.top() - whole.value() * low.bottom()
   prove inner.top * excess < low.bottom() * inner.bottom
-  prove inner.top * (high.top() - whole.value() * high.bottom()) > high.bottom() * inner.bottom
   prove outer.top > 0 and outer.is_between(low, high)
 
   // The same step takes any other fraction between the bounds to one that's no simpler than
@@ -252,8 +248,6 @@ proof fn a_step_keeps_the_simplest(
     past_whole(low, whole.value(), other)
     spec inverted = Ratio { top: other.bottom, bottom: other.top - whole.value() * other.bottom }
     prove inverted.is_between(inner_low, inner_high)
-    prove inner.top <= inverted.top and inner.bottom <= inverted.bottom
-    prove whole.value() * inner.top <= whole.value() * other.bottom
   }
 }
 

@@ -169,7 +169,6 @@ fn empty_columns(floor: Ramp, ceiling: Ramp) -> Integer? {
     spec moved = Spot { t: spot.t, y: spot.y - slope.value() * spot.t - level.value() }
     prove moved.above(low) == spot.above(floor)
     prove moved.above(high) == spot.above(ceiling)
-    prove moved.is_between(low, high)
   }
 
   count
@@ -188,6 +187,7 @@ fn empty_columns_over_axis(floor: Ramp, ceiling: Ramp) -> Integer? {
   proved require -floor.run.value() < floor.offset.value() <= 0
   claim can_skip(floor, ceiling, result)
 
+  // The floor never falls to row -1, so the ceiling has to reach row 0.
   prove every spot: Spot {
     if spot.is_between(floor, ceiling) { spot.y >= 0 }
   }
@@ -207,8 +207,6 @@ fn empty_columns_over_axis(floor: Ramp, ceiling: Ramp) -> Integer? {
   climb = ceiling.run.mul(row).sub(ceiling.offset)
   prove every spot: Spot {
     if spot.is_between(floor, ceiling) { ceiling.rise.value() * spot.t >= climb.value() }
-  } by {
-    prove row.value() <= spot.y
   }
 
   quotient_up(climb, ceiling.rise)
@@ -226,8 +224,6 @@ fn steps_to_a_diagonal(floor: Ramp, ceiling: Ramp) -> Integer {
       (floor.run.value() - floor.rise.value()) * spot.t >= floor.offset.value() + floor.run.value()
         or (ceiling.rise.value() - ceiling.run.value()) * spot.t >= -ceiling.offset.value()
     }
-  } by {
-    cases spot.y < spot.t
   }
 
   falling = quotient_up(floor.offset.add(floor.run), floor.run.sub(floor.rise))

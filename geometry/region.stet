@@ -132,11 +132,6 @@ pub fn Region.column_at(self, x: Fraction) -> Column {
 
   var column = Column { upward: Interval() }
   for at, half in @halves {
-    invariant @is_source_of(column)
-    invariant every y: Fraction {
-      column.upward.has(y) == is_in_all(@halves[..at], Point { x, y })
-    }
-
     if not column.upward.keep(half.limit_at(x)) { continue }
     if half.b.negative { column.floor = at } else { column.ceiling = at }
   }

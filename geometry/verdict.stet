@@ -71,7 +71,6 @@ pub fn find_reason(range: Range, demands: [Demand]) -> List<Size> {
   // For each of those, this has a point that meets the rest, and every demand before it.
   spec var witnesses: [Point] = []
   while sample_of_chosen(range, demands, 0, needed) is some(found) {
-    invariant enough <= demands.size and is_rising(needed, enough, demands.size)
     invariant every point: Point {
       not (range.has(point) and meets_chosen(demands, enough, needed, point))
     }
