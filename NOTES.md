@@ -1,12 +1,17 @@
 # Notes
 
 ## Open questions about the spec
-None.
+- **May a sample in decimals have more places than were asked for, even more than 18?** Rounding can
+  put a sample on a line or in another cell, against rule 2. In the workshop, <>< is (4, 5/4), and
+  with no places that's (4, 1), which is on "hours". The ticket calls the caller's number the
+  fewest places to show, so such a cell gets more: 4.0 and 1.3. The other way to keep rule 2 would
+  be to refuse those cells.
 
 ## Rules that must always hold
 1. Every combination of sides that can occur has a cell, and no two cells have the same one.
-2. A cell's sample point is strictly on the side of each line that its pattern says. Nothing is
-   rounded, whatever the size of the coefficients or of a range's limits.
+2. A cell's sample point is strictly on the side of each line that its pattern says, and so is the
+   point that's written for it in decimals. Nothing else is rounded, whatever the size of the
+   coefficients or of a range's limits.
 3. Lines through one point make a single vertex.
 4. Identical lines merge, and keep all their labels. Each label keeps its own sense of `less` and
    `greater`.
@@ -17,6 +22,8 @@ None.
    exactly in its range and its place, and meets its conditions.
 9. Conditions are called impossible only when no point of the range meets them. The reason is
    impossible too, and wouldn't be without any one of its conditions.
+10. The digits of a sample in decimals are right, whatever its size: each number is the sample's own
+    value, rounded to the nearest at its last place, with a half going away from zero.
 
 ## Other rules
 The owner has decided these five:
@@ -44,3 +51,11 @@ For the questions that take a range:
 - A level is cut to the limits on x alone, which aren't rounded for whole numbers. If they're equal,
   it's one piece with no edges, on the line that has the rank just right of that x.
 - A huge range, or a sliver whose first whole point is very far out, doesn't mean a wait.
+
+For a cell's sample in decimals:
+- The caller gives the fewest places, from 0 to 18, or 2 by default. Any other number is refused,
+  even if the id is out of range too.
+- x and y have the same number of places, with zeros at the end kept. It's the least number, from
+  the caller's up, that keeps rule 2.
+- A number has a minus sign if it's below zero as written, so there's no -0.00. It has a digit
+  before the point, no exponent or separators, and no point if it has no places.
