@@ -15,6 +15,7 @@ import ./geometry/mesh { Half, Mesh, lines_are_distinct }
 import ./geometry/places { find_occurrences, is_in_order, is_in_place, sample_in }
 import ./geometry/range as ranges
 import ./geometry/region
+import ./geometry/rounded { Rounded }
 import ./geometry/sample { sample_point }
 import ./geometry/verdict {
   Demand, find_reason, is_rising, meets_all, meets_chosen, meets_others, sample_meeting,
@@ -79,6 +80,9 @@ pub data Cell {
   is_bounded: Bool,
 }
 
+// A cell's sample as text, with the same number of decimal places in x and y.
+pub data DecimalSample { x: Text, y: Text }
+
 // A move across one edge, into `cell`.
 pub data Step { edge: EdgeId, line: LineId, cell: CellId }
 
@@ -132,6 +136,16 @@ pub data UnknownLabel { label: Text }
 
 pub UnknownLabel is Shown {
   fn text(self) -> Text { "there's no line labeled \"{@label}\"" }
+}
+
+const max_places_asked = 18
+
+pub data PlacesOutOfRange { places: Int }
+
+pub PlacesOutOfRange is Shown {
+  fn text(self) -> Text {
+    "the fewest decimal places must be from 0 to {max_places_asked}, not {@places}"
+  }
 }
 
 // Returns the whole plane, as one cell.
@@ -266,6 +280,27 @@ pub fn Arrangement.sample(self, id: CellId) -> Point {
   claim @is_within(id, result)
 
   sample_point(@mesh, id)
+}
+
+// Returns a cell's sample, rounded to the nearest, with a half going away from zero. If that would
+// put it on a line or in another cell, it gets as few more places as keep it in its own.
+pub fn Arrangement.decimal_sample(self, id: CellId, fewest_places: Int = 2) -> DecimalSample
+    fails PlacesOutOfRange {
+  if not 0 <= fewest_places <= max_places_asked { fail PlacesOutOfRange { places: fewest_places } }
+
+  sample = @sample(id)
+  sides = @sides_at(sample) else panic("a cell's sample point isn't on a line")
+  var places: Size = fewest_places
+
+  // allow(may-not-terminate): a cell is open, so it holds every point that's near enough its sample.
+  loop {
+    (x, y) = (Rounded(sample.x, places), Rounded(sample.y, places))
+    if @sides_at(Point { x: x.fraction(), y: y.fraction() }) == sides {
+      return DecimalSample { x: x.text(), y: y.text() }
+    }
+
+    places += 1
+  }
 }
 
 // Returns a cell's side of one rule.

@@ -23,6 +23,10 @@ pub spec fn Rounded.is_nearest_to(self, value: Fraction) -> Bool {
   gap < value.bottom() or (gap == value.bottom() and mine.abs() > exact.abs())
 }
 
+pub fn Rounded.fraction(self) -> Fraction {
+  Fraction.of_big(@units, Integer.from_int(10).pow(@places))
+}
+
 pub Rounded is Shown {
   fn text(self) -> Text {
     sign = if @units.negative { "-" } else { "" }

@@ -9,6 +9,7 @@ type Lookup =
   | edge
   | cell
   | sample
+  | decimal_sample
   | side
   | neighbors
   | path_from
@@ -26,6 +27,7 @@ fn look_up(plane: Arrangement, lookup: Lookup, beyond: Int) {
     :edge => _ = plane.edge(EdgeId(plane.edge_count() - 1 + beyond))
     :cell => _ = plane.cell(cell)
     :sample => _ = plane.sample(cell)
+    :decimal_sample => _ = plane.decimal_sample(cell)
     :side => _ = plane.side(cell, "0")
     :neighbors => _ = plane.neighbors(cell)
     :path_from => _ = plane.path(cell, CellId(0))

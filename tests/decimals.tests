@@ -1,0 +1,143 @@
+import arrangement { Arrangement, Cell, CellId, DecimalSample, Fraction, PlacesOutOfRange, Side }
+import big { Integer }
+import ./helpers { Figure, Row, arrange, workshop }
+
+// Finds a cell by its sides, as in "<<>".
+fn cell_named(plane: Arrangement, name: Str) -> CellId {
+  sides = name.bytes.map(sign => if sign == '<' { Side.less } else { :greater })
+  plane.cells().first_where(cell => cell.sides == sides)?.id else panic("{name} can occur")
+}
+
+fn decimals(plane: Arrangement, name: Str, places: Int? = none) -> Text {
+  id = cell_named(plane, name)
+  sample = if places is some(fewest) {
+    plane.decimal_sample(id, fewest)
+  } else {
+    plane.decimal_sample(id)
+  }
+
+  "{sample.x} and {sample.y}"
+}
+
+test "there are two places unless the caller says, and the sample keeps its fractions" {
+  plane = workshop()
+  expect decimals(plane, "<<<") == "0.00 and 0.00"
+  expect decimals(plane, "<<>") == "0.00 and 3.67"
+  expect decimals(plane, "><>") == "0.00 and 4.50"
+  expect decimals(plane, ">>>") == "0.00 and 6.00"
+  expect decimals(plane, "<><") == "4.00 and 1.25"
+  expect decimals(plane, ">><") == "4.00 and 1.40"
+  expect "{plane.sample(cell_named(plane, "<<>"))}" == "(0, 11/3)"
+}
+
+test "the caller may ask for more places, or none" {
+  expect decimals(workshop(), "<<>", 5) == "0.00000 and 3.66667"
+  expect decimals(workshop(), "<<>", 18) == "0.000000000000000000 and 3.666666666666666667"
+  expect decimals(workshop(), ">>>", 0) == "0 and 6"
+}
+
+test "a half goes away from zero" {
+  expect decimals(workshop(), "<><", 1) == "4.0 and 1.3"
+  expect decimals(arrange([(2, -3, 12), (1, -1, 5), (1, -2, 7)]), "<><", 1) == "4.0 and -1.3"
+}
+
+test "a number between -1 and 1 keeps its sign and its leading zeros" {
+  plane = arrange([(4, 0, -1), (5, 0, -2), (0, 20, 1), (0, 10, 1)])
+  expect "{plane.sample(cell_named(plane, "<>><"))}" == "(-1/3, 1/11)"
+  expect decimals(plane, "<>><") == "-0.33 and 0.09"
+  expect decimals(plane, "<>><", 5) == "-0.33333 and 0.09091"
+}
+
+test "a sample may be too large for an Int" {
+  expect decimals(arrange([(1, 0, Int.max_value())]), ">") == "9223372036854775808.00 and 0.00"
+}
+
+test "the whole plane has a sample in decimals" {
+  expect decimals(Arrangement(), "", 1) == "0.0 and 0.0"
+}
+
+test "asking for fewer than 0 places or more than 18 is refused" {
+  places = each(-1, 19, Int.min_value(), Int.max_value())
+  expect Arrangement().decimal_sample(CellId(each(0, 1)), places) fails PlacesOutOfRange { .. }
+  expect PlacesOutOfRange { places: 19 }.text()
+    == "the fewest decimal places must be from 0 to 18, not 19"
+}
+
+test "a sample gets more places if rounding would put it on a line" {
+  // (4, 1) is on hours, and (0, 4) is on wood.
+  expect decimals(workshop(), "<><", 0) == "4.0 and 1.3"
+  expect decimals(workshop(), "<<>", 0) == "0.0 and 3.7"
+}
+
+test "a sample gets more places if rounding would put it in another cell" {
+  // x is 1/3, and 0.33 is left of both lines.
+  expect decimals(arrange([(1000, 0, 331), (1000, 0, 335)]), "><") == "0.333 and 0.000"
+}
+
+test "more places may leave a cell that fewer stayed in" {
+  // x is 7/64, between 0.10909… and 0.111…, so 0.109 is outside.
+  plane = arrange([(55, 0, 6), (9, 0, 1)])
+  expect decimals(plane, "><", 2) == "0.11 and 0.00"
+  expect decimals(plane, "><", 3) == "0.1094 and 0.0000"
+}
+
+test "a cell may need more than 18 places" {
+  // x is 1/(2^63 - 1), which is 1.0842021724855044341e-19, and y is 0.
+  most = Int.max_value()
+  expect decimals(arrange([(1, 0, 0), (most - 1, 0, 1)]), "><", 18)
+    == "0.0000000000000000001 and 0.0000000000000000000"
+}
+
+// Rounds as on paper: by long division, and then by the next digit.
+fn by_long_division(value: Fraction, places: Size) -> Text {
+  var step = value.numerator.abs().div_rem_floor(value.denominator) else panic("it's positive")
+  var digits = concat(["0", "{step.quotient}"])
+  for _ in 0..=places {
+    step = step.remainder.mul_int(10).div_rem_floor(value.denominator) else panic("it's positive")
+    digits.extend("{step.quotient}")
+  }
+
+  if digits.pop() is some(next) and next >= '5' {
+    last = digits.find_last_where(digit => digit != '9') else panic("the first digit is 0")
+    digits[last] += 1
+    for edit digit in digits[last + 1..] { digit = '0' }
+  }
+
+  while digits[0] == '0' and digits.size > places + 1 { _ = digits.remove(0) }
+  if value.numerator.sign() < 0 and digits.any(digit => digit != '0') { digits.insert(0, '-') }
+  if places > 0 { digits.insert(digits.size - places, '.') }
+  digits.utf8_lossy()
+}
+
+// Reads the text back, as a spreadsheet with no limit on its digits would, and tries each row.
+fn has_sides(written: DecimalSample, rows: [Row], sides: [Side]) -> Bool {
+  places = written.x.cut('.').1?.size else 0
+  (x, y) = (units_in(written.x), units_in(written.y))
+  one = Integer.from_int(10).pow(places)
+  signs = rows.map(((a, b, c)) => x.mul_int(a).add(y.mul_int(b)).compare(one.mul_int(c)))
+  signs == sides.map(side => if side == :less { -1 } else { 1 })
+}
+
+fn units_in(text: Str) -> Integer {
+  Integer.parse_decimal(text.replace(".", "")) else panic("{text} is a number")
+}
+
+fn first_with_sides(cell: Cell, rows: [Row], fewest: Size) -> DecimalSample? {
+  for places in fewest..200 {
+    (x, y) = (by_long_division(cell.sample.x, places), by_long_division(cell.sample.y, places))
+    if has_sides(DecimalSample { x, y }, rows, cell.sides) { return DecimalSample { x, y } }
+  }
+
+  none
+}
+
+type Fewest = Int where 0 <= it <= 18
+
+test "decimals are the first rounding that has the cell's sides" (figure: Figure, fewest: Fewest) {
+  set_time_limit(120s)
+  rows = figure.at_each_scale()
+  plane = arrange(rows)
+  for cell in plane.cells() {
+    expect first_with_sides(cell, rows, fewest) == plane.decimal_sample(cell.id, fewest)
+  }
+}
