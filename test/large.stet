@@ -1,6 +1,7 @@
 // Builds large arrangements of several kinds, checks them and says how long each part took.
 
 import arrangement { Arrangement, CellId, Condition, EdgeId, Fraction, LineId, Place, Point, Range }
+import big { Integer }
 import random
 
 const line_count = 1000
@@ -55,6 +56,25 @@ fn check_samples(plane: Arrangement) {
     check(plane.locate(cell.sample) == :cell(cell.id), "a sample is in its own cell")
   }
 }
+
+fn check_decimals(plane: Arrangement) {
+  var most_places = 0
+  for number in 0..plane.cell_count() by 200 {
+    written = plane.decimal_sample(CellId(number))
+    point = Point { x: read_decimal(written.x), y: read_decimal(written.y) }
+    check(plane.locate(point) == :cell(CellId(number)), "a sample in decimals is in its own cell")
+    most_places = max(most_places, places_in(written.x))
+  }
+
+  Console.print("  up to {most_places} decimal places")
+}
+
+fn read_decimal(text: Str) -> Fraction {
+  units = Integer.parse_decimal(text.replace(".", "")) else panic("{text} is a number")
+  Fraction.of_big(units, Integer.from_int(10).pow(places_in(text)))
+}
+
+fn places_in(text: Str) -> Size { text.cut('.').1?.size else 0 }
 
 fn check_patterns(plane: Arrangement) {
   cells = plane.cells()
@@ -228,6 +248,7 @@ fn main() {
     Console.print("  {plane.cell_count()} cells")
     timed("every vertex", () => check_counts(plane))
     timed("one cell in 200, and locating it", () => check_samples(plane))
+    timed("those in decimals, and locating them", () => check_decimals(plane))
     timed("every level", () => check_levels(plane))
     timed("a cut median", () => check_cut_median(plane))
     timed("the outcomes of 1,000 edges", () => check_outcomes(plane))
