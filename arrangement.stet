@@ -15,7 +15,7 @@ import ./geometry/mesh { Half, Mesh, lines_are_distinct }
 import ./geometry/places { find_occurrences, is_in_order, is_in_place, sample_in }
 import ./geometry/range as ranges
 import ./geometry/region
-import ./geometry/rounded { Rounded }
+import ./geometry/rounded { Rounded, rounded_point }
 import ./geometry/sample { sample_point }
 import ./geometry/verdict {
   Demand, find_reason, is_rising, meets_all, meets_chosen, meets_others, sample_meeting,
@@ -286,21 +286,46 @@ pub fn Arrangement.sample(self, id: CellId) -> Point {
 // put it on a line or in another cell, it gets as few more places as keep it in its own.
 pub fn Arrangement.decimal_sample(self, id: CellId, fewest_places: Int = 2) -> DecimalSample
     fails PlacesOutOfRange {
+  spec needed = @places_needed(@sample(id), fewest_places)
+  claim fails == not (0 <= fewest_places <= 18)
+  claim if succeeds {
+    Rounded(@sample(id).x, needed).is_spelled_by(result.x)
+      and Rounded(@sample(id).y, needed).is_spelled_by(result.y)
+  }
+
   if not 0 <= fewest_places <= max_places_asked { fail PlacesOutOfRange { places: fewest_places } }
 
   sample = @sample(id)
-  sides = @sides_at(sample) else panic("a cell's sample point isn't on a line")
-  var places: Size = fewest_places
+  places = @places_needed(sample, fewest_places)
+  DecimalSample { x: Rounded(sample.x, places).text(), y: Rounded(sample.y, places).text() }
+}
 
-  // allow(may-not-terminate): a cell is open, so it holds every point that's near enough its sample.
-  loop {
-    (x, y) = (Rounded(sample.x, places), Rounded(sample.y, places))
-    if @sides_at(Point { x: x.fraction(), y: y.fraction() }) == sides {
-      return DecimalSample { x: x.text(), y: y.text() }
+// Returns the least number of places, from `fewest` up, at which rounding changes none of a
+// sample's sides. Each is tried in turn, since more places may leave a cell that fewer stayed in.
+fn Arrangement.places_needed(self, sample: Point, fewest: Size) -> Size {
+  claim result >= fewest
+  claim @sides_at(rounded_point(sample, result)) is some(sides) and @is_pattern_of(sides, sample)
+  claim every fewer in fewest..result {
+    if rounded_point(sample, fewer) returns point {
+      if @sides_at(point) returns sides { sides != @sides_at(sample) }
+    }
+  }
+
+  sides = @sides_at(sample) else panic("a cell's sample point isn't on a line")
+  var places = fewest
+
+  // allow(may-not-terminate): a cell is open, so it has every point that's near enough its sample.
+  while @sides_at(rounded_point(sample, places)) != sides {
+    invariant every fewer in fewest..places {
+      if rounded_point(sample, fewer) returns point {
+        if @sides_at(point) returns others { others != sides }
+      }
     }
 
     places += 1
   }
+
+  places
 }
 
 // Returns a cell's side of one rule.

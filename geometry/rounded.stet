@@ -1,6 +1,7 @@
 // Fractions that are rounded to some decimal places, and how they're written.
 
 import big { Integer, power }
+import ./equation { Point }
 import ./fraction { Fraction }
 
 // A number of any size, counted in units of its last place. So 3.67 is 367 units at 2 places.
@@ -23,17 +24,58 @@ pub spec fn Rounded.is_nearest_to(self, value: Fraction) -> Bool {
   gap < value.bottom() or (gap == value.bottom() and mine.abs() > exact.abs())
 }
 
-pub fn Rounded.fraction(self) -> Fraction {
-  Fraction.of_big(@units, Integer.from_int(10).pow(@places))
+pub fn rounded_point(point: Point, places: Size) -> Point {
+  claim Rounded(point.x, places).is_exactly(result.x)
+  claim Rounded(point.y, places).is_exactly(result.y)
+
+  Point { x: Rounded(point.x, places).fraction(), y: Rounded(point.y, places).fraction() }
+}
+
+fn Rounded.fraction(self) -> Fraction { Fraction.of_big(@units, Integer.from_int(10).pow(@places)) }
+
+pub spec fn Rounded.is_exactly(self, value: Fraction) -> Bool {
+  @units.value() * value.bottom() == value.top() * power(10, @places)
 }
 
 pub Rounded is Shown {
   fn text(self) -> Text {
+    claim @is_spelled_by(result)
+
     sign = if @units.negative { "-" } else { "" }
     digits = @units.magnitude.decimal().pad_start(@places + 1, '0')
+    proof padding_keeps_value(@units.magnitude.value(), @places + 1)
     if @places == 0 { return "{sign}{digits}" }
 
     point = digits.size - @places
-    "{sign}{digits[..point]}.{digits[point..]}"
+    written = "{sign}{digits[..point]}.{digits[point..]}"
+    prove written.bytes[sign.size..sign.size + point] + written.bytes[written.size - @places..]
+      == digits.bytes
+    written
   }
+}
+
+// Whether the text is a minus sign if this is below zero, one or more digits, and a point and a
+// digit for each place if there are any, and its digits have this value.
+pub spec fn Rounded.is_spelled_by(self, text: [u8]) -> Bool {
+  start = if @units.value() < 0 { 1 } else { 0 }
+  point = if @places == 0 { text.size } else { text.size - @places - 1 }
+  if point <= start { return false }
+
+  digits = text[start..point] + text[text.size - @places..]
+  (start == 0 or text[0] == '-')
+    and (@places == 0 or text[point] == '.')
+    and (every digit in digits { '0' <= digit <= '9' })
+    and value_of_digits(digits, 10) == @units.value().abs()
+}
+
+proof fn padding_keeps_value(number: Int, width: Int) {
+  require number >= 0
+  claim value_of_digits(decimal(number).pad_start(width, '0'), 10) == number
+
+  decimal_back(number)
+  zeros_in_front(width - decimal(number).char_count(), decimal(number))
+}
+
+proof fn zeros_in_front(count: Int, digits: [u8]) {
+  claim value_of_digits(repeated_byte('0', count) + digits, 10) == value_of_digits(digits, 10)
 }
