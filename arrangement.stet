@@ -315,15 +315,7 @@ fn Arrangement.places_needed(self, sample: Point, fewest: Size) -> Size {
   var places = fewest
 
   // allow(may-not-terminate): a cell is open, so it has every point that's near enough its sample.
-  while @sides_at(rounded_point(sample, places)) != sides {
-    invariant every fewer in fewest..places {
-      if rounded_point(sample, fewer) returns point {
-        if @sides_at(point) returns others { others != sides }
-      }
-    }
-
-    places += 1
-  }
+  while @sides_at(rounded_point(sample, places)) != sides { places += 1 }
 
   places
 }

@@ -72,7 +72,6 @@ proof fn padding_keeps_value(number: Int, width: Int) {
   require number >= 0
   claim value_of_digits(decimal(number).pad_start(width, '0'), 10) == number
 
-  decimal_back(number)
   zeros_in_front(width - decimal(number).char_count(), decimal(number))
 }
 
