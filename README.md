@@ -16,6 +16,12 @@ fn main() {
   // There are six cells, such as "[less, greater, less] at (4, 5/4)".
   for cell in plane.cells() { Console.print("{cell.sides} at {cell.sample}") }
 
+  // For a spreadsheet, the sample (0, 11/3) is "0.00" and "3.67".
+  for cell in plane.cells() {
+    written = plane.decimal_sample(cell.id)
+    Console.print("{written.x}\t{written.y}")
+  }
+
   // Nothing is over on wood alone.
   found = plane.cells_where([("wood", :greater), ("hours", :less), ("space", :less)])
   Console.print("{found.size} cells")
@@ -56,12 +62,15 @@ demo/main.stet is a longer program.
 | `lines()`, `line(id)`, `rules` | The distinct lines with their labels, and each label's own equation. |
 | `cell_count()` and the like | How many there are. Ids count from 0, as in `CellId(0)`. |
 | `sample(id)`, `side(id, label)` | Just a cell's sample point, or one of its sides. |
+| `decimal_sample(id, fewest_places)` | A cell's sample as two texts, `x` and `y`, with at least that many decimal places, or 2 if you don't say. It fails unless the number is from 0 to 18. |
 | `cells_where(outcomes)` | The cells that are on the given sides of some labels. It fails for an unknown label. |
 | `locate(point)`, `sides_at(point)` | The cell, edge or vertex that a point is in, and the point's own sides. |
 | `neighbors(id)`, `path(start, goal)` | The steps across a cell's edges, and a shortest series of steps to another cell. |
 | `level(k)`, `median()` | The chain that follows the kth lowest line from left to right, as straight pieces. k runs from 1 to `rank_count()`. |
 
 Coordinates are fractions of any size, as in `Point { x: Fraction(1), y: Fraction(5, 2) }`. A sample is its cell's simplest point: the simplest x, and then the simplest y. The simplest fraction has the smallest denominator, and is then the nearest to 0.
+
+In decimals, x and y are the sample's own values, rounded to the nearest at the same place, with a half going away from zero. **The point that's written is always in its cell, so it may have more places than you asked for,** even more than 18. Above, (4, 5/4) with no places would be (4, 1), which is on the line for hours, so it's written as 4.0 and 1.3. A spreadsheet that keeps only 15 digits will round a longer number again, which may move it out of the cell.
 
 Vertical lines have no rank, and the median of an even number of lines is the lower middle one. A line with several labels has one rank, unless you pass `counting: :labels`.
 
@@ -82,7 +91,7 @@ A `Condition` is a label with `:less`, `:at_most`, `:equal`, `:at_least` or `:gr
 A sample is the simplest of the points, as for a cell. Among whole points it has the x nearest 0, the positive one on a tie, and then the y nearest 0.
 
 ## Speed
-Adding a line to n others visits O(n) edges, and n lines make up to about n²/2 cells. Measured with 1,000 lines and 500,501 cells, building takes 0.7 s, and tracing a level 1 to 3 ms. Sides aren't stored, so each `cell(id)` takes about 35 µs there, and `cells()` would return half a billion of them. At that size, ask for one cell at a time.
+Adding a line to n others visits O(n) edges, and n lines make up to about n²/2 cells. Measured with 1,000 lines and 500,501 cells, building takes 0.7 s, and tracing a level 1 to 3 ms. Sides aren't stored, so each `cell(id)` takes about 35 µs there, and `cells()` would return half a billion of them. At that size, ask for one cell at a time. `decimal_sample` takes about as long as `cell`, and 0.7 ms for cells so small that they need up to 40 places.
 
 These were measured by test/large.stet, with 1,000 lines whose coefficients are up to a million:
 
@@ -103,6 +112,7 @@ The proofs cover all coefficients, in exact arithmetic, for calls that return. T
 
 - **Samples.** The point that `sample`, `cell` or `cells` returns is strictly on its cell's side of each of that cell's edges. It's also strictly on the side of every label that the pattern says, or that `side` says, since those are read from the point. That no other line passes through the cell, so that the pattern holds all over it, is only tested.
 - **Simplest fractions.** The fraction that's chosen from a range is the simplest in it. That the ranges for a sample are all of its cell is only tested.
+- **Decimals.** Each text from `decimal_sample` is the sample's x or y, rounded to the nearest with a half going away from zero, and has a minus sign just when that's below zero. The point that they spell is strictly on the sample's side of every label. Both have the least number of places, from the caller's up, for which that's so. The call fails just when the caller's number isn't from 0 to 18. That there's no needless zero in front is only tested.
 - **Labels.** Two labels share a line just when one equation is a multiple of the other. A line lists just its own labels, in the order they were added, and has the equation of the first.
 - **Adding.** `add` fails just when the table says, and then changes nothing. Otherwise the label comes last in `rules`, with its equation, and no other entry changes. `sides` is in that order. Each line keeps its id and its equation.
 - **Neighbors.** A cell lists just the edges that have it above or below them. `neighbors` has a step across each of those, to the cell on its other side, and the step changes the side of every label on that line. That it changes no other side is only tested.
@@ -133,6 +143,7 @@ The generated tests of the public calls use up to nine lines, at six scales: coe
 - In ranges whose limits are small fractions or pass through vertices, each combination of outcomes that can occur is listed once, with its simplest sample, and a verdict has the simplest sample. Both are compared with an elimination that allows ties. For whole numbers that only tries x from -6 to 6, so the search for whole points is also compared with trying each one from -40 to 40.
 - The order of the lines changes no sample in a range, and no verdict.
 - A cut level is the part of the whole one that's between the limits.
+- A sample in decimals is what long division gives, at the first number of places that has the cell's sides.
 - Fractions are in lowest terms.
 - Each call that takes an id panics if it's out of range.
-- test/large.stet builds seven kinds of arrangement of 1,000 lines, one with vertical lines. It checks their counts and crossings, and some of their samples, ranks, verdicts and occurrences. With 150 lines, it checks the counts too, that every place occurs, that all patterns are distinct, that every step changes the sides of just one line, and some paths and searches.
+- test/large.stet builds seven kinds of arrangement of 1,000 lines, one with vertical lines. It checks their counts and crossings, and some of their samples, decimals, ranks, verdicts and occurrences. With 150 lines, it checks the counts too, that every place occurs, that all patterns are distinct, that every step changes the sides of just one line, and some paths and searches.
