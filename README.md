@@ -108,26 +108,33 @@ These were measured by test/large.stet, with 1,000 lines whose coefficients are 
 `occurrences` visits the places that would occur if fractions were allowed, and those beside them, and tests each against every condition. Whole points aren't searched for one by one, so a range's width or a sample's distance only costs as much as its digits.
 
 ## What's proved
-The proofs cover all coefficients, in exact arithmetic, for calls that return. They stop short of the threading's geometry: **that the cells have exactly the patterns that can occur, once each, is only tested.** So are an edge's ends, a vertex's lines and edges, and whether a cell is bounded.
+The proofs cover all coefficients, in exact arithmetic, for calls that return. They don't cover how the lines cut up the plane, so **these rules are only tested:**
 
-- **Samples.** The point that `sample`, `cell` or `cells` returns is strictly on its cell's side of each of that cell's edges. It's also strictly on the side of every label that the pattern says, or that `side` says, since those are read from the point. That no other line passes through the cell, so that the pattern holds all over it, is only tested.
-- **Simplest fractions.** The fraction that's chosen from a range is the simplest in it. That the ranges for a sample are all of its cell is only tested.
-- **Decimals.** Each text from `decimal_sample` is the sample's x or y, rounded to the nearest with a half going away from zero, and has a minus sign just when that's below zero. The point that they spell is strictly on the sample's side of every label. Both have the least number of places, from the caller's up, for which that's so. The call fails just when the caller's number isn't from 0 to 18. That there's no needless zero in front is only tested.
+- The cells have exactly the patterns that can occur, once each.
+- Lines through one point make a single vertex, and the order of the lines changes no cell.
+- Each point is in just one place, and all the points of a place have the same outcomes. So it's only tested that a cell's `sides`, or a place's `outcomes`, hold for a point that `locate` or `occurrences` puts there.
+- An edge's ends, a vertex's lines and edges, and whether a cell is bounded are right.
+- A sample is the simplest point. That's proved for just one kind: a verdict's sample in a range of whole numbers.
+
+These are proved, apart from the limits that each one names:
+
+- **Samples.** The point that `sample`, `cell` or `cells` returns is strictly within its cell's edges. It's strictly on the side of each label that the cell's `sides`, or `side`, says.
+- **Decimals.** Each text from `decimal_sample` is the sample's x or y, rounded to the nearest with a half going away from zero. It has a minus sign just when the rounded number is below zero. The written point is strictly on the sample's side of every label, and has the least number of places, from the caller's up, that keeps it there. That there's no needless zero in front is only tested.
 - **Labels.** Two labels share a line just when one equation is a multiple of the other. A line lists just its own labels, in the order they were added, and has the equation of the first.
-- **Adding.** `add` fails just when the table says, and then changes nothing. Otherwise the label comes last in `rules`, with its equation, and no other entry changes. `sides` is in that order. Each line keeps its id and its equation.
+- **Adding.** A new label comes last in `rules`, with its equation, and no other entry changes. `sides` is in that order. Each line keeps its id and its equation. An `add` that fails changes nothing.
 - **Neighbors.** A cell lists just the edges that have it above or below them. `neighbors` has a step across each of those, to the cell on its other side, and the step changes the side of every label on that line. That it changes no other side is only tested.
-- **Paths.** A path is a series of such steps from its start. Each is toward the goal's sample, and no such step is left at the end. That it's a shortest way is only tested.
-- **Locating.** If `locate` returns a cell, the point is strictly within that cell's edges. If it returns an edge, the point is on that edge's line, and strictly within the other edges of one of its cells. That no other place holds the point too is only tested.
-- **Levels.** A level's pieces run from infinity to infinity, and each starts where the one before ends, at a point that's on both of their lines. None is vertical. That those lines are the kth lowest, that the corners come from left to right, and each piece's `edges`, are only tested.
+- **Paths.** A path is a series of such steps from its start. Each crosses to the side that the goal's sample is on, and no such step is left at the end. That it's a shortest way is only tested.
+- **Locating.** If `locate` returns a cell, the point is strictly within that cell's edges. If it returns an edge, the point is on that edge's line, and strictly within the other edges of one of its cells.
+- **Levels.** A level's pieces run from infinity to infinity, and each starts where the one before ends, at a point that's on both of their lines. None is vertical. **That it follows the kth lowest line is only tested.** So are the order of its corners from left to right, and each piece's `edges`.
 - **Ranks.** `rank_count` is the number of lines, or of labels, that aren't vertical. `level(k)` has a chain just when k is from 1 to that, and `median` is the level of the lower middle rank.
+- **Cut levels.** `level_in` and `median_in` have a chain just when `level` and `median` do. It starts and ends at the limits on x, and each piece starts where the one before ends, with both ends on its line. **That it's a part of the level that you asked for is only tested.** So are its `edges`, and that no piece has zero length unless the limits are equal.
 - **Side tests.** The test of which side of a line a point or a crossing is on is exact. The point that's worked out for two crossing lines is on both.
 - **Lists.** `cells`, `edges`, `vertices` and `lines` each return just what a lookup of every id would, in order.
-- **Ranges.** `Range` fails just when a lowest is above its highest, and otherwise keeps what it was given.
-- **Verdicts.** A verdict's sample is in the range and meets every condition. Conditions are impossible only when no point of the range meets them. A reason is some of them, in order, and no point of the range meets it, but one does if any one condition is left out. A whole sample is the simplest. That a sample with fractions is the simplest is only tested.
-- **Occurrences.** Each sample is in the range and meets every condition. It's strictly within its cell's edges, or on its edge's line and strictly between its ends, or at its vertex. The list is in order. **That no place is left out or listed twice is only tested,** and so is that its sample is the simplest.
-- **Outcomes.** They're exactly those of some point in the place. That they hold all over it is only tested.
-- **Cut levels.** `level_in` and `median_in` have a chain just when `level` and `median` do. It starts and ends at the limits on x, and each piece starts where the one before ends, with both ends on its line. Which pieces and edges are kept, and that none has zero length, are only tested.
-- `side`, `cells_where`, `occurrences` and `verdict` fail just when a label is unknown. Which cells `cells_where` returns is only tested.
+- **Ranges.** `Range(...)` keeps the limits and the `is_whole` that it was given.
+- **Verdicts.** A verdict's sample is in the range and meets every condition. Conditions are impossible only when no point of the range meets them. A reason is some of them, in order. No point of the range meets it, but one does if any one of its conditions is left out.
+- **Occurrences.** Each sample is in the range and meets every condition. It's strictly within its cell's edges, or on its edge's line and strictly between its ends, or at its vertex. The list is in order. **That no place is left out or listed twice is only tested.**
+- **Outcomes.** They're exactly those of some point in the place.
+- **Refusals.** `add` fails just when a and b are both 0 or the label is in use, `decimal_sample` just when the number isn't from 0 to 18, and `Range` just when a lowest is above its highest. `side`, `cells_where`, `occurrences` and `verdict` fail just when a label is unknown. Which cells `cells_where` returns is only tested.
 
 ## What's checked on every call
 A sample is only returned if its cell's edges leave room for one, and a pattern only if the sample is on no line. A path is only returned if it ends at its goal, and `locate` only returns a vertex that's at the point. A search for a sample in a range checks that two lines are to blame for each x that has no room, and `outcomes` that its place has a point. Each would otherwise panic, as would an id that's out of range. That no valid call panics or loops forever is only tested.
