@@ -1,11 +1,7 @@
 # Notes
 
 ## Open questions about the spec
-- **May a sample in decimals have more places than were asked for, even more than 18?** Rounding can
-  put a sample on a line or in another cell, against rule 2. In the workshop, <>< is (4, 5/4), and
-  with no places that's (4, 1), which is on "hours". The ticket calls the caller's number the
-  fewest places to show, so such a cell gets more: 4.0 and 1.3. The other way to keep rule 2 would
-  be to refuse those cells.
+None.
 
 ## Rules that must always hold
 1. Every combination of sides that can occur has a cell, and no two cells have the same one.
@@ -56,6 +52,7 @@ For a cell's sample in decimals:
 - The caller gives the fewest places, from 0 to 18, or 2 by default. Any other number is refused,
   even if the id is out of range too.
 - x and y have the same number of places, with zeros at the end kept. It's the least number, from
-  the caller's up, that keeps rule 2.
+  the caller's up, that keeps rule 2. The owner has decided that it may be more than was asked for,
+  even more than 18, and that no cell is refused.
 - A number has a minus sign if it's below zero as written, so there's no -0.00. It has a digit
   before the point, no exponent or separators, and no point if it has no places.
