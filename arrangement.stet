@@ -81,7 +81,7 @@ pub data Cell {
 }
 
 // A cell's sample as text, with the same number of decimal places in x and y.
-pub data DecimalSample { x: Text, y: Text }
+pub data DecimalSample { x: Text, y: Text, fits_spreadsheet: Bool }
 
 // A move across one edge, into `cell`.
 pub data Step { edge: EdgeId, line: LineId, cell: CellId }
@@ -297,7 +297,8 @@ pub fn Arrangement.decimal_sample(self, id: CellId, fewest_places: Int = 2) -> D
 
   sample = @sample(id)
   places = @places_needed(sample, fewest_places)
-  DecimalSample { x: Rounded(sample.x, places).text(), y: Rounded(sample.y, places).text() }
+  (x, y) = (Rounded(sample.x, places), Rounded(sample.y, places))
+  DecimalSample { x: x.text(), y: y.text(), fits_spreadsheet: true }
 }
 
 // Returns the least number of places, from `fewest` up, at which rounding changes none of a

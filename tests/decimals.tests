@@ -1,4 +1,4 @@
-import arrangement { Arrangement, Cell, CellId, DecimalSample, Fraction, PlacesOutOfRange, Side }
+import arrangement { Arrangement, Cell, CellId, Fraction, PlacesOutOfRange, Point, Side }
 import big { Integer }
 import ./helpers { Figure, Row, arrange, workshop }
 
@@ -88,6 +88,53 @@ test "a cell may need more than 18 places" {
     == "0.0000000000000000001 and 0.0000000000000000000"
 }
 
+fn fits(plane: Arrangement, name: Str, places: Int = 2) -> Bool {
+  plane.decimal_sample(cell_named(plane, name), places).fits_spreadsheet
+}
+
+test "a sample that a spreadsheet would move to another cell is said not to fit" {
+  plane = arrange([
+    (1_000_003, 1_000_003, -90_000_000),
+    (999_997, 999_997, 10_000_000),
+    (1_000_003, 999_998, -10_000_000),
+  ])
+
+  expect decimals(plane, "<<>") == "15999911.00000000 and -16000000.99973002"
+  pasted = Point { x: Fraction(15_999_911), y: Fraction(-160_000_009_997_300, 10_000_000) }
+  expect plane.locate(pasted) == :cell(cell_named(plane, "><>"))
+  expect not fits(plane, "<<>")
+
+  expect decimals(plane, ">><") == "-4000003.000000 and 4000013.000035"
+  expect plane.cell_count() == 6
+  expect fits(plane, each(">><", "<<<", "><<", "><>", ">>>"))
+}
+
+test "15 digits fit a spreadsheet, and 16 don't" {
+  expect decimals(workshop(), "<<>", 14) == "0.00000000000000 and 3.66666666666667"
+  expect fits(workshop(), "<<>", 14)
+  expect decimals(workshop(), "<<>", 15) == "0.000000000000000 and 3.666666666666667"
+  expect not fits(workshop(), "<<>", 15)
+}
+
+test "zeros at the end don't count, on either side of the point" {
+  expect fits(workshop(), "<<<", 18) and fits(workshop(), "<><", 18)
+
+  plane = arrange([(1, 0, 999_999_999_999_999)])
+  expect decimals(plane, ">") == "1000000000000000.00 and 0.00" and fits(plane, ">")
+}
+
+test "zeros between other digits count" {
+  plane = arrange([(1, 0, 1_000_000_000_000_000)])
+  expect decimals(plane, ">") == "1000000000000001.00 and 0.00" and not fits(plane, ">")
+}
+
+test "zeros and a minus sign in front don't count" {
+  plane = arrange([(3001, 0, 1), (2999, 0, 1)])
+  expect decimals(plane, "><", 18) == "0.000333333333333333 and 0.000000000000000000"
+  expect fits(plane, "><", 18)
+  expect fits(arrange([(-3001, 0, 1), (-2999, 0, 1)]), "><", 18)
+}
+
 // Rounds as on paper: by long division, and then by the next digit.
 fn by_long_division(value: Fraction, places: Size) -> Text {
   var step = value.numerator.abs().div_rem_floor(value.denominator) else panic("it's positive")
@@ -110,9 +157,9 @@ fn by_long_division(value: Fraction, places: Size) -> Text {
 }
 
 // Reads the text back, as a spreadsheet with no limit on its digits would, and tries each row.
-fn has_sides(written: DecimalSample, rows: [Row], sides: [Side]) -> Bool {
-  places = written.x.cut('.').1?.size else 0
-  (x, y) = (units_in(written.x), units_in(written.y))
+fn has_sides(written: (Text, Text), rows: [Row], sides: [Side]) -> Bool {
+  places = written.0.cut('.').1?.size else 0
+  (x, y) = (units_in(written.0), units_in(written.1))
   one = Integer.from_int(10).pow(places)
   signs = rows.map(((a, b, c)) => x.mul_int(a).add(y.mul_int(b)).compare(one.mul_int(c)))
   signs == sides.map(side => if side == :less { -1 } else { 1 })
@@ -122,10 +169,10 @@ fn units_in(text: Str) -> Integer {
   Integer.parse_decimal(text.replace(".", "")) else panic("{text} is a number")
 }
 
-fn first_with_sides(cell: Cell, rows: [Row], fewest: Size) -> DecimalSample? {
+fn first_with_sides(cell: Cell, rows: [Row], fewest: Size) -> (Text, Text)? {
   for places in fewest..200 {
     (x, y) = (by_long_division(cell.sample.x, places), by_long_division(cell.sample.y, places))
-    if has_sides(DecimalSample { x, y }, rows, cell.sides) { return DecimalSample { x, y } }
+    if has_sides((x, y), rows, cell.sides) { return (x, y) }
   }
 
   none
@@ -138,6 +185,7 @@ test "decimals are the first rounding that has the cell's sides" (figure: Figure
   rows = figure.at_each_scale()
   plane = arrange(rows)
   for cell in plane.cells() {
-    expect first_with_sides(cell, rows, fewest) == plane.decimal_sample(cell.id, fewest)
+    written = plane.decimal_sample(cell.id, fewest)
+    expect first_with_sides(cell, rows, fewest) == (written.x, written.y)
   }
 }
