@@ -15,7 +15,7 @@ import ./geometry/mesh { Half, Mesh, lines_are_distinct }
 import ./geometry/places { find_occurrences, is_in_order, is_in_place, sample_in }
 import ./geometry/range as ranges
 import ./geometry/region
-import ./geometry/rounded { Rounded, rounded_point }
+import ./geometry/rounded { Rounded, is_exact_in, rounded_point }
 import ./geometry/sample { sample_point }
 import ./geometry/verdict {
   Demand, find_reason, is_rising, meets_all, meets_chosen, meets_others, sample_meeting,
@@ -291,6 +291,13 @@ pub fn Arrangement.decimal_sample(self, id: CellId, fewest_places: Int = 2) -> D
   claim if succeeds {
     Rounded(@sample(id).x, needed).is_spelled_by(result.x)
       and Rounded(@sample(id).y, needed).is_spelled_by(result.y)
+  }
+
+  // It's said to fit just when rounding to 15 digits would change neither number.
+  claim if succeeds {
+    result.fits_spreadsheet
+      == (is_exact_in(15, Rounded(@sample(id).x, needed).units.magnitude.value())
+        and is_exact_in(15, Rounded(@sample(id).y, needed).units.magnitude.value()))
   }
 
   if not 0 <= fewest_places <= max_places_asked { fail PlacesOutOfRange { places: fewest_places } }

@@ -37,6 +37,11 @@ pub spec fn Rounded.is_exactly(self, value: Fraction) -> Bool {
   @units.value() * value.bottom() == value.top() * power(10, @places)
 }
 
+// Whether rounding a whole number to its first few digits leaves it as it is, since the rest are 0.
+pub spec fn is_exact_in(digits: Int, number: Int) -> Bool {
+  number < power(10, digits) or (number % 10 == 0 and is_exact_in(digits, number / 10))
+}
+
 pub Rounded is Shown {
   fn text(self) -> Text {
     claim @is_spelled_by(result)

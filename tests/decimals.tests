@@ -189,3 +189,20 @@ test "decimals are the first rounding that has the cell's sides" (figure: Figure
     expect first_with_sides(cell, rows, fewest) == (written.x, written.y)
   }
 }
+
+// Returns the number that a spreadsheet holds, in units of the text's last place.
+fn pasted_units(text: Str) -> Integer {
+  units = units_in(text)
+  lost = Integer.from_int(10).pow(max("{units.abs()}".size - 15, 0))
+  (units.div_rounded(lost, :half_up) else panic("a power isn't 0")).mul(lost)
+}
+
+test "a sample fits just when a spreadsheet holds the same point" (figure: Figure, fewest: Fewest) {
+  set_time_limit(120s)
+  plane = arrange(figure.at_each_scale())
+  for cell in plane.cells() {
+    written = plane.decimal_sample(cell.id, fewest)
+    texts = [written.x, written.y]
+    expect written.fits_spreadsheet == texts.all(text => pasted_units(text) == units_in(text))
+  }
+}
