@@ -20,6 +20,8 @@ None.
    impossible too, and wouldn't be without any one of its conditions.
 10. The digits of a sample in decimals are right, whatever its size: each number is the sample's own
     value, rounded to the nearest at its last place, with a half going away from zero.
+11. A sample that's said to fit a spreadsheet is exactly the same point, and so in its cell, after
+    each number is rounded to 15 digits.
 
 ## Other rules
 The owner has decided these five:

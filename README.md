@@ -19,7 +19,8 @@ fn main() {
   // For a spreadsheet, the sample (0, 11/3) is "0.00" and "3.67".
   for cell in plane.cells() {
     written = plane.decimal_sample(cell.id)
-    Console.print("{written.x}\t{written.y}")
+    warning = if written.fits_spreadsheet { "" } else { "has too many digits" }
+    Console.print("{written.x}\t{written.y}\t{warning}")
   }
 
   // Nothing is over on wood alone.
@@ -62,7 +63,7 @@ demo/main.stet is a longer program.
 | `lines()`, `line(id)`, `rules` | The distinct lines with their labels, and each label's own equation. |
 | `cell_count()` and the like | How many there are. Ids count from 0, as in `CellId(0)`. |
 | `sample(id)`, `side(id, label)` | Just a cell's sample point, or one of its sides. |
-| `decimal_sample(id, fewest_places)` | A cell's sample as two texts, `x` and `y`, with at least that many decimal places, or 2 if you don't say. It fails unless the number is from 0 to 18. |
+| `decimal_sample(id, fewest_places)` | A cell's sample as two texts, `x` and `y`, with at least that many decimal places, or 2 if you don't say, and whether it `fits_spreadsheet`. It fails unless the number is from 0 to 18. |
 | `cells_where(outcomes)` | The cells that are on the given sides of some labels. It fails for an unknown label. |
 | `locate(point)`, `sides_at(point)` | The cell, edge or vertex that a point is in, and the point's own sides. |
 | `neighbors(id)`, `path(start, goal)` | The steps across a cell's edges, and a shortest series of steps to another cell. |
@@ -70,7 +71,9 @@ demo/main.stet is a longer program.
 
 Coordinates are fractions of any size, as in `Point { x: Fraction(1), y: Fraction(5, 2) }`. A sample is its cell's simplest point: the simplest x, and then the simplest y. The simplest fraction has the smallest denominator, and is then the nearest to 0.
 
-In decimals, x and y are the sample's own values, rounded to the nearest at the same place, with a half going away from zero. **The point that's written is always in its cell, so it may have more places than you asked for,** even more than 18. Above, (4, 5/4) with no places would be (4, 1), which is on the line for hours, so it's written as 4.0 and 1.3. A spreadsheet that keeps only 15 digits will round a longer number again, which may move it out of the cell.
+In decimals, x and y are the sample's own values, rounded to the nearest at the same place, with a half going away from zero. **The point that's written is always in its cell, so it may have more places than you asked for,** even more than 18. Above, (4, 5/4) with no places would be (4, 1), which is on the line for hours, so it's written as 4.0 and 1.3.
+
+**Check `fits_spreadsheet` before a sample goes into a spreadsheet,** which keeps only 15 digits and rounds a longer number again. A sample fits just when x and y each have at most 15 digits, counted from the first that isn't 0 to the last that isn't 0. Signs and points don't count, and zero has no such digits. One that fits is exactly the same point after that rounding, and so is in its cell. The rule says no more than that: a sample that doesn't fit may still stay in its cell, and a spreadsheet's own arithmetic may round too.
 
 Vertical lines have no rank, and the median of an even number of lines is the lower middle one. A line with several labels has one rank, unless you pass `counting: :labels`.
 
@@ -120,6 +123,7 @@ These are proved, apart from the limits that each one names:
 
 - **Samples.** The point that `sample`, `cell` or `cells` returns is strictly within its cell's edges. It's strictly on the side of each label that the cell's `sides`, or `side`, says.
 - **Decimals.** Each text from `decimal_sample` is the sample's x or y, rounded to the nearest with a half going away from zero. It has a minus sign just when the rounded number is below zero. The written point is strictly on the sample's side of every label, and has the least number of places, from the caller's up, that keeps it there. That there's no needless zero in front is only tested.
+- **Spreadsheets.** `fits_spreadsheet` is true just when rounding to 15 digits would change neither of the written numbers.
 - **Labels.** Two labels share a line just when one equation is a multiple of the other. A line lists just its own labels, in the order they were added, and has the equation of the first.
 - **Adding.** A new label comes last in `rules`, with its equation, and no other entry changes. `sides` is in that order. Each line keeps its id and its equation. An `add` that fails changes nothing.
 - **Neighbors.** A cell lists just the edges that have it above or below them. `neighbors` has a step across each of those, to the cell on its other side, and the step changes the side of every label on that line. That it changes no other side is only tested.

@@ -81,7 +81,14 @@ pub data Cell {
 }
 
 // A cell's sample as text, with the same number of decimal places in x and y.
-pub data DecimalSample { x: Text, y: Text, fits_spreadsheet: Bool }
+pub data DecimalSample {
+  x: Text,
+  y: Text,
+
+  // Whether x and y each have at most 15 digits, from the first that isn't 0 to the last that
+  // isn't. If not, a spreadsheet rounds them again, which may move the point out of its cell.
+  fits_spreadsheet: Bool,
+}
 
 // A move across one edge, into `cell`.
 pub data Step { edge: EdgeId, line: LineId, cell: CellId }
@@ -305,7 +312,11 @@ pub fn Arrangement.decimal_sample(self, id: CellId, fewest_places: Int = 2) -> D
   sample = @sample(id)
   places = @places_needed(sample, fewest_places)
   (x, y) = (Rounded(sample.x, places), Rounded(sample.y, places))
-  DecimalSample { x: x.text(), y: y.text(), fits_spreadsheet: true }
+  DecimalSample {
+    x: x.text(),
+    y: y.text(),
+    fits_spreadsheet: x.fits_spreadsheet() and y.fits_spreadsheet(),
+  }
 }
 
 // Returns the least number of places, from `fewest` up, at which rounding changes none of a

@@ -37,6 +37,16 @@ pub spec fn Rounded.is_exactly(self, value: Fraction) -> Bool {
   @units.value() * value.bottom() == value.top() * power(10, @places)
 }
 
+const spreadsheet_digits = 15
+
+// Counts the digits from the first that isn't 0 to the last that isn't.
+pub fn Rounded.fits_spreadsheet(self) -> Bool {
+  claim result == is_exact_in(spreadsheet_digits, @units.magnitude.value())
+
+  proof end_zeros_are_free(spreadsheet_digits, @units.magnitude.value())
+  @units.magnitude.decimal().trim_end_chars("0").size <= spreadsheet_digits
+}
+
 // Whether rounding a whole number to its first few digits leaves it as it is, since the rest are 0.
 pub spec fn is_exact_in(digits: Int, number: Int) -> Bool {
   number < power(10, digits) or (number % 10 == 0 and is_exact_in(digits, number / 10))
@@ -82,4 +92,22 @@ proof fn padding_keeps_value(number: Int, width: Int) {
 
 proof fn zeros_in_front(count: Int, digits: [u8]) {
   claim value_of_digits(repeated_byte('0', count) + digits, 10) == value_of_digits(digits, 10)
+}
+
+proof fn end_zeros_are_free(digits: Int, number: Int) {
+  require digits >= 1, number >= 0
+  claim is_exact_in(digits, number)
+    == every at in digits..decimal(number).size { decimal(number)[at] == '0' }
+  decreases number
+
+  size_of_decimal(digits, number)
+  if number >= 10 { end_zeros_are_free(digits, number / 10) }
+}
+
+proof fn size_of_decimal(digits: Int, number: Int) {
+  require digits >= 1, number >= 0
+  claim (decimal(number).size <= digits) == (number < power(10, digits))
+  decreases number
+
+  if digits > 1 and number >= 10 { size_of_decimal(digits - 1, number / 10) }
 }
