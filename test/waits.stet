@@ -1,6 +1,7 @@
 // Checks that calls take no longer than they should, at sizes where a slow way would show.
 
-import arrangement { Arrangement, Condition, Fraction, Occurrence, Range }
+import arrangement { Arrangement, Condition, Fraction, Occurrence, Place, Point, Range }
+import random
 
 // Returns the least time of a few tries, since the machine may be busy during one.
 fn time_of<E>(work: fn() fails E) -> Duration fails E {
@@ -16,7 +17,9 @@ fn time_of<E>(work: fn() fails E) -> Duration fails E {
 }
 
 fn check(holds: Bool, what: Str) {
-  if not holds { panic("expected that {what}") }
+  if holds { return }
+  Console.print("expected that {what}")
+  panic("a check failed")
 }
 
 fn check_time(what: Str, time: Duration, limit: Duration) {
@@ -68,7 +71,114 @@ fn check_whole_points_among_tangents(half: Int, cell_count: Int) {
   check(more_cells.size == cell_count and more_edges.size == 5, "more occur from -10 to 10")
 }
 
+type Kind = scattered | wide | crowded | tangents | pencil | parallel
+
+// The lines cross each other near (center, -center).
+fn draw_lines(edit rng: random.Rng, kind: Kind, count: Int, center: Int) -> Arrangement {
+  var plane = Arrangement()
+  for n in 0..count {
+    k = n - count / 2
+    (a, b, c) = match kind {
+      :scattered => (draw(edit rng, 1_000_000), 1 + rng.below(1_000_000), draw(edit rng, 9_000_000))
+      :wide => (draw(edit rng, 1 << 40), 1 + rng.below(1 << 40), draw(edit rng, 1 << 40))
+      :crowded => (1 + rng.below(8), draw(edit rng, 8), draw(edit rng, 8))
+      :tangents => (count * k, -count * count / 4, k * k)
+      :pencil => (k, 100, 0)
+      :parallel => (30, 70, k)
+    }
+
+    plane.add("{n}", a, b, c + (a - b) * center)
+  }
+
+  plane
+}
+
+fn draw(edit rng: random.Rng, limit: Int) -> Int { rng.below(2 * limit + 1) - limit }
+
+// Returns the whole numbers that are at most `reach` from the center, with the simplest first.
+fn around(center: Int, reach: Int) -> List<Int> {
+  List.filled_by(2 * reach + 1, at => center - reach + at).sorted_by(n => (n.abs(), -n))
+}
+
+// Finds each point and tests it against the conditions, which all say :at_most.
+fn one_by_one(
+  plane: Arrangement,
+  xs: [Int],
+  ys: [Int],
+  conditions: [Condition],
+) -> Map<Place, Point> {
+  equations = conditions.map(((label, _)) => plane.rules[label].equation)
+  var firsts = Map<Place, Point>()
+  for x in xs {
+    for y in ys {
+      point = Point { x: Fraction(x), y: Fraction(y) }
+      place = plane.locate(point)
+      if equations.all(line => line.side_of(point) != :greater) {
+        _ = firsts.get_or_insert(place, point)
+      }
+    }
+  }
+
+  firsts
+}
+
+// Whatever the lines, the range's shape and the conditions, few points take about as long as
+// finding each of them.
+fn check_few_points(edit rng: random.Rng, kind: Kind) {
+  center = if rng.below(2) == 0 { 0 } else { draw(edit rng, 1_000_000) }
+  plane = draw_lines(edit rng, kind, 600, center)
+
+  // Conditions are drawn from those that the middle point meets, so that something occurs.
+  middle = Point { x: Fraction(center), y: Fraction(-center) }
+  allowing =
+    plane.rules.keys().filter(label => plane.rules[label].equation.side_of(middle) != :greater)
+  for (across, up) in [(0, 0), (1, 1), (0, 50), (50, 1), (2 + rng.below(20), 2 + rng.below(20))] {
+    // The limits are a third past the outermost points.
+    range = Range(
+      Fraction(3 * (center - across) - 1, 3),
+      Fraction(3 * (center + across) + 1, 3),
+      Fraction(3 * (-center - up) - 1, 3),
+      Fraction(3 * (-center + up) + 1, 3),
+      is_whole: true,
+    )
+
+    (xs, ys) = (around(center, across), around(-center, up))
+    for count in [0, 2, 1000] {
+      labels = [allowing[rng.below(allowing.size)], allowing[rng.below(allowing.size)]]
+      conditions = List<Condition>.filled_by(count, at => (labels[at % 2], :at_most))
+      var expected = Map<Place, Point>(), found = List<Occurrence>()
+      plain = time_of(() => { expected = one_by_one(plane, xs, ys, conditions) })
+      time = time_of(() => { found = plane.occurrences(range, conditions) })
+
+      what = "{kind.name}, {xs.size} by {ys.size} points, {count} conditions"
+      check(found.size == expected.size, "each place is listed once: {what}")
+      check(found.all(each => expected.get(each.place) == each.sample), "samples are right: {what}")
+      check_time(what, time, plain * 10 + 50ms)
+    }
+  }
+}
+
+// However many points a range has, few places take about as long as they do with fractions.
+fn check_few_places(edit rng: random.Rng, kind: Kind) {
+  plane = draw_lines(edit rng, kind, 20, 0)
+  for reach in [10, 100, 1000, 1_000_000, Int.max_value()] {
+    (low, high) = (Fraction(-reach), Fraction(reach))
+    plain = time_of(() => { _ = plane.occurrences(Range(low, high, low, high)) })
+    time = time_of(() => {
+      _ = plane.occurrences(Range(low, high, low, high, is_whole: true))
+    })
+
+    check_time("{kind.name}, 20 lines, whole x and y up to {reach}", time, plain * 10 + 50ms)
+  }
+}
+
 fn main() {
+  var rng = random.new(1)
+  for kind in Kind.all {
+    check_few_points(edit rng, kind)
+    check_few_places(edit rng, kind)
+  }
+
   check_whole_points_among_tangents(500, 290)
   check_whole_points_among_tangents(1500, 302)
 }
