@@ -48,7 +48,8 @@ For the questions that take a range:
 - A reason is in the order given. It's empty just when the range has no point.
 - A level is cut to the limits on x alone, which aren't rounded for whole numbers. If they're equal,
   it's one piece with no edges, on the line that has the rank just right of that x.
-- A huge range, or a sliver whose first whole point is very far out, doesn't mean a wait.
+- A huge range, or a sliver whose first whole point is very far out, doesn't mean a wait. Nor do the
+  places between few whole points, in a range that has all four limits.
 
 For a cell's sample in decimals:
 - The caller gives the fewest places, from 0 to 18, or 2 by default. Any other number is refused,

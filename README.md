@@ -102,13 +102,20 @@ These were measured by test/large.stet, with 1,000 lines whose coefficients are 
 |-|-|
 | `occurrences` in a small range that has 365 places | 1 ms |
 | `occurrences` with 1,000 conditions that one cell meets | under 1 ms |
-| `occurrences` for whole x and y from 0 to 10, a range that 473,000 places overlap | 1.4 s |
+| `occurrences` for whole x and y from 0 to 10, a range that 473,000 places overlap | 2 ms |
 | `occurrences` with no limits, which lists all 2,000,001 places | 4.5 s, and 650 MB in all |
 | `outcomes` of a place | 15 µs |
 | `verdict` on 1,000 conditions | under 1 ms for a sample, and 3 ms for a reason |
 | `median_in` | 2 ms |
 
-`occurrences` visits the places that would occur if fractions were allowed, and those beside them, and tests each against every condition. Whole points aren't searched for one by one, so a range's width or a sample's distance only costs as much as its digits.
+`occurrences` visits the places that would occur if fractions were allowed, and those beside them, and tests each against every condition. That way, a range's width or a sample's distance only costs as much as its digits. If the range is of whole numbers and has all four limits, it also finds the points one by one, and stops as soon as either search ends. So few points take about as long as finding each of them, however many places lie between them. If a limit is left out, only the first search runs, even where the conditions leave few points.
+
+These were measured by test/waits.stet, with lines that all cross each other between -1 and 1:
+
+| `occurrences` for whole x and y | 1,000 lines | 3,000 lines |
+|-|-|-|
+| from -1 to 1 | 1 ms | 5 ms |
+| from -10 to 10 | 16 ms | 62 ms |
 
 ## What's proved
 The proofs cover all coefficients, in exact arithmetic, for calls that return. They don't cover how the lines cut up the plane, so **these rules are only tested:**
@@ -158,3 +165,4 @@ The generated tests of the public calls use up to nine lines, at six scales: coe
 - Fractions are in lowest terms.
 - Each call that takes an id panics if it's out of range.
 - test/large.stet builds seven kinds of arrangement of 1,000 lines, one with vertical lines. It checks their counts and crossings, and some of their samples, decimals, ranks, verdicts and occurrences. With 150 lines, it checks the counts too, that every place occurs, that all patterns are distinct, that every step changes the sides of just one line, and some paths and searches.
+- test/waits.stet holds calls to limits on time. With six kinds of 600 lines, `occurrences` for few whole points lists just what locating each one gives, in about that time. With 20 lines, a huge range takes about as long as it does with fractions.

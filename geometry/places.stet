@@ -5,6 +5,7 @@ import ./fraction { precedes }
 import ./mesh { CellId, EdgeId, Half, Mesh }
 import ./range { Range }
 import ./region { Region, difference }
+import ./sweep { Sweep }
 import ./verdict { Demand, meets_all, sample_meeting }
 import ./walk { Place, locate }
 
@@ -54,11 +55,18 @@ pub spec fn is_in_order(first: Place, second: Place) -> Bool {
   }
 }
 
+// Sampling a place takes at least as long as this many tests of a point's side of a line.
+const place_work = 50
+
 // Returns each place that has points in the range that meet every demand: the cells, the edges and
 // then the vertices, each in order of id.
 //
 // If fractions count, those points make a convex region. So the places that hold them touch each
 // other, and it's enough to spread out from one of them.
+//
+// A few whole points may have millions of places between them, and a few places may hold millions
+// of whole points. There's no telling which beforehand, so a sweep of the points keeps pace with
+// the spread, and the first to finish says which places to sample.
 pub fn find_occurrences(mesh: Mesh, range: Range, demands: [Demand]) -> List<Occurrence> {
   proved require mesh.is_linked(mesh.lines.size)
   claim every each in result { occurs_at(mesh, range, demands, each.place, each.sample) }
@@ -67,18 +75,36 @@ pub fn find_occurrences(mesh: Mesh, range: Range, demands: [Demand]) -> List<Occ
   first = locate(mesh, sample_meeting(range, demands) else return [])
   limits = range.with_fractions()
   var found = List<Occurrence>(), pending: List<Place> = [first], seen = Set.of([first])
+  var whole_candidates = List<Place>(), sweep = Sweep.of(range)
 
   // allow(may-not-terminate): a place is only pushed the first time that it's seen.
   while pending.pop() is some(place) {
     invariant every each in found { occurs_at(mesh, range, demands, each.place, each.sample) }
 
-    point = sample_meeting_in(mesh, limits, demands, place) else continue
+    point = sample_meeting_in(mesh, limits, demands, place)
+    work = if point is none { place_work } else { place_work + demands.size }
+    if edit sweep is some(rival) and rival.advance(mesh, demands, work) {
+      whole_candidates = rival.places.keys()
+      break
+    }
+
+    sample = point else continue
     for next in touching(mesh, place) {
       if seen.add(next) { pending.push(next) }
     }
 
-    allowed = if range.is_whole { sample_meeting_in(mesh, range, demands, place) } else { point }
-    if allowed is some(sample) { found.push(Occurrence { place, sample }) }
+    if range.is_whole {
+      whole_candidates.push(place)
+    } else {
+      found.push(Occurrence { place, sample })
+    }
+  }
+
+  for place in whole_candidates {
+    invariant every each in found { occurs_at(mesh, range, demands, each.place, each.sample) }
+
+    sample = sample_meeting_in(mesh, range, demands, place) else continue
+    found.push(Occurrence { place, sample })
   }
 
   found.sort_by(each => order_of(each.place))

@@ -45,14 +45,15 @@ pub spec fn end_of(mesh: Mesh, start: CellId, crossed: [Half]) -> CellId {
   if half.is_forward { edge.below } else { edge.above }
 }
 
-pub fn locate(mesh: Mesh, point: Point) -> Place {
+// The answer is the same from any start, but comes sooner from one that's near.
+pub fn locate(mesh: Mesh, point: Point, start: CellId = bottom_cell) -> Place {
   proved require mesh.is_linked(mesh.lines.size)
   claim if result is :cell(id) { mesh.is_inside(id, point) }
   claim if result is :edge(id) { mesh.is_on_edge(id, point) }
   claim if result is :vertex(id) { mesh.point(id) == point }
 
-  crossed = walk_toward(mesh, bottom_cell, point)
-  cell = if crossed.last() is some(half) { mesh.cell_of(half.twin()) } else { bottom_cell }
+  crossed = walk_toward(mesh, start, point)
+  cell = if crossed.last() is some(half) { mesh.cell_of(half.twin()) } else { start }
   match mesh.cells[cell].boundary.filter(half => position(mesh, half, point) == :on) {
     [] => :cell(cell)
     [half] => {
