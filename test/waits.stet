@@ -172,6 +172,18 @@ fn check_few_places(edit rng: random.Rng, kind: Kind) {
   }
 }
 
+fn check_ratios() {
+  var plane = Arrangement()
+  time = time_of(() => {
+    plane = Arrangement()
+    for i in 1..=50_020 { plane.add("{i}", 7919 * i % 50_021, -1000, 0) }
+  })
+
+  counts = (plane.vertex_count(), plane.edge_count(), plane.cell_count())
+  check(counts == (1, 100_040, 100_040), "lines through one point make one vertex")
+  check_time("adding 50,020 lines through (0, 0)", time, 2s)
+}
+
 fn main() {
   var rng = random.new(1)
   for kind in Kind.all {
@@ -181,4 +193,5 @@ fn main() {
 
   check_whole_points_among_tangents(500, 290)
   check_whole_points_among_tangents(1500, 302)
+  check_ratios()
 }
