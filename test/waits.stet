@@ -184,11 +184,59 @@ fn check_ratios() {
   check_time("adding 50,020 lines through (0, 0)", time, 2s)
 }
 
+type Order = rising | falling | outward | inward | shuffled
+
+// Returns the numbers from -half to half.
+fn in_order(edit rng: random.Rng, order: Order, half: Int) -> List<Int> {
+  var numbers = List.filled_by(2 * half + 1, at => at - half)
+  match order {
+    :rising => {}
+    :falling => numbers.reverse()
+    :outward => numbers.sort_by(n => n.abs())
+    :inward => numbers.sort_by(n => -n.abs())
+    :shuffled => rng.shuffle(edit numbers)
+  }
+
+  numbers
+}
+
+// Wherever the point is, and whatever the order, lines through it take about as long to add as
+// parallel ones. Both sets are added after the same few other lines.
+fn check_lines_through_a_point(edit rng: random.Rng, order: Order, other_count: Int) {
+  others = draw_lines(edit rng, :scattered, other_count, 0)
+  numbers = in_order(edit rng, order, 10_000)
+  plain = time_of(() => {
+    var plane = copy others
+    for n in numbers { plane.add("at {n}", 1, 1, n) }
+  })
+
+  // The point is (x / scale, y / scale). The line for 0 is vertical, with the steepest beside it.
+  (x, y, scale) = (draw(edit rng, 1 << 40), draw(edit rng, 1 << 40), 1 + rng.below(1 << 40))
+  var plane = Arrangement()
+  time = time_of(() => {
+    plane = copy others
+    for n in numbers { plane.add("at {n}", 100 * scale, n * scale, 100 * x + n * y) }
+  })
+
+  what = "adding {numbers.size} lines through a point, {order.name}, after {other_count} others"
+  point = Point { x: Fraction(x, scale), y: Fraction(y, scale) }
+  check(
+    plane.locate(point) is :vertex(id) and plane.vertex(id).lines.size == numbers.size,
+    "one vertex has every line: {what}",
+  )
+
+  check_time(what, time, plain * 10 + 50ms)
+}
+
 fn main() {
   var rng = random.new(1)
   for kind in Kind.all {
     check_few_points(edit rng, kind)
     check_few_places(edit rng, kind)
+  }
+
+  for order in Order.all {
+    for other_count in [0, 3] { check_lines_through_a_point(edit rng, order, other_count) }
   }
 
   check_whole_points_among_tangents(500, 290)
