@@ -36,6 +36,8 @@ The owner has decided these five:
 The owner has also decided that testing is enough for the rules about cells and ranks that had no
 proof when ranges were added.
 
+Adding a line takes no longer because many others meet at a point that it passes through.
+
 For the questions that take a range:
 - A range's limits are included. A lowest above its highest is refused. A range adds no line, side
   or rank.

@@ -94,7 +94,9 @@ A `Condition` is a label with `:less`, `:at_most`, `:equal`, `:at_least` or `:gr
 A sample is the simplest of the points, as for a cell. Among whole points it has the x nearest 0, the positive one on a tie, and then the y nearest 0.
 
 ## Speed
-Adding a line to n others visits O(n) edges, and n lines make up to about n²/2 cells. Measured with 1,000 lines and 500,501 cells, building takes 0.7 s, and tracing a level 1 to 3 ms. Sides aren't stored, so each `cell(id)` takes about 35 µs there, and `cells()` would return half a billion of them. At that size, ask for one cell at a time. `decimal_sample` takes about as long as `cell`, and 0.7 ms for cells so small that they need up to 40 places.
+Adding a line to n others visits O(n) edges, and n lines make up to about n²/2 cells. Measured with 1,000 lines and 500,501 cells, building takes 0.3 s, and tracing a level 1 to 3 ms. Sides aren't stored, so each `cell(id)` takes about 35 µs there, and `cells()` would return half a billion of them. At that size, ask for one cell at a time. `decimal_sample` takes about as long as `cell`, and 0.7 ms for cells so small that they need up to 40 places.
+
+Lines that already meet at a point don't slow another that passes through it. Adding 50,020 lines through one point takes 0.05 s, about as long as for parallel ones.
 
 These were measured by test/large.stet, with 1,000 lines whose coefficients are up to a million:
 
@@ -165,4 +167,4 @@ The generated tests of the public calls use up to nine lines, at six scales: coe
 - Fractions are in lowest terms.
 - Each call that takes an id panics if it's out of range.
 - test/large.stet builds seven kinds of arrangement of 1,000 lines, one with vertical lines. It checks their counts and crossings, and some of their samples, decimals, ranks, verdicts and occurrences. With 150 lines, it checks the counts too, that every place occurs, that all patterns are distinct, that every step changes the sides of just one line, and some paths and searches.
-- test/waits.stet holds calls to limits on time. With six kinds of 600 lines, `occurrences` for few whole points lists just what locating each one gives, in about that time. With 20 lines, a huge range takes about as long as it does with fractions.
+- test/waits.stet holds calls to limits on time. With six kinds of 600 lines, `occurrences` for few whole points lists just what locating each one gives, in about that time. With 20 lines, a huge range takes about as long as it does with fractions. Adding 20,001 lines through a drawn point, in five orders, takes about as long as adding parallel ones.

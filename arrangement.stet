@@ -246,7 +246,7 @@ pub fn Arrangement.edge(self, id: EdgeId) -> Edge {
   claim @mesh.has_on_left(Half { edge: id, is_forward: true }, Int(result.above))
   claim @mesh.has_on_left(Half { edge: id, is_forward: false }, Int(result.below))
 
-  mesh.Edge { line, start, end, above, below } = @mesh.edges[id]
+  mesh.Edge { line, start, end, above, below, .. } = @mesh.edges[id]
   Edge { id, line, start, end, above, below }
 }
 

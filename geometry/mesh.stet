@@ -17,13 +17,23 @@ pub type CellId = index of Mesh.cells
 // When a cell is split, its lower part keeps the id. So the first cell is below every line.
 pub const bottom_cell = CellId(0)
 
-// When an edge is split, its left part keeps the id. So `first_edge` and `leaving` never go stale.
+// When an edge is split, its left part keeps the id. So `first_edge`, `leaving` and `next` never
+// go stale.
 pub data Line { equation: Equation, first_edge: EdgeId }
 pub data Vertex { first: LineId, second: LineId, leaving: EdgeId }
 
 // A piece of a line, from left to right, with the cells on either side. An end that's none is at
 // infinity. A vertical edge runs upward, and the cell on its left is the one `above`.
-pub data Edge { line: LineId, start: VertexId?, end: VertexId?, above: CellId, below: CellId }
+pub data Edge {
+  line: LineId,
+  start: VertexId?,
+  end: VertexId?,
+  above: CellId,
+  below: CellId,
+
+  // The edge of the same line that starts where this one ends.
+  next: EdgeId? = none,
+}
 
 // An edge as one of its two cells has it, directed so that the cell is on the left.
 pub data Half { edge: EdgeId, is_forward: Bool }
@@ -189,7 +199,7 @@ fn Mesh.thread(edit self, equation: Equation, first_entry: Entry) -> LineId {
   claim @has_new_line(old self, result, equation)
 
   line = LineId(@lines.size)
-  var entry = first_entry, start: VertexId? = none
+  var entry = first_entry, start: VertexId? = none, previous: EdgeId? = none
 
   // allow(may-not-terminate): each pass moves right to another vertex on the new line.
   loop {
@@ -203,13 +213,15 @@ fn Mesh.thread(edit self, equation: Equation, first_entry: Entry) -> LineId {
     @cells[cell].boundary.rotate_left(entry.at)
     exit = @make_exit(cell, line, equation)
     if exit.vertex is not none {
-      entry = @next_entry(cell.boundary[exit.halves_below - 1], equation)
+      entry = @next_entry(cell.boundary[exit.halves_below - 1], cell.boundary[exit.halves_below])
     }
 
     edge = @split_cell(cell, line, start, exit)
     if start is none { @lines.push(Line { equation, first_edge: edge }) }
+    if previous is some(left) { @edges[left].next = edge }
     if exit.vertex is none { return line }
     start = exit.vertex
+    previous = edge
   }
 }
 
@@ -236,18 +248,20 @@ fn Mesh.make_exit(edit self, cell: CellId, line: LineId, equation: Equation) -> 
   Exit { halves_below: cell.boundary.size, vertex: none }
 }
 
-// Given a half that arrives at a vertex from below the line, turns around the vertex to the cell
-// where the line goes on.
-fn Mesh.next_entry(self, arriving: Half, equation: Equation) -> Entry {
-  var leaving = arriving.twin()
-
-  // allow(may-not-terminate): each line through the vertex has an edge above the new line.
-  loop {
-    next = @next_around(leaving)
-    if @heading(next, equation) == :above { return @entry_at(leaving) }
-    leaving = next
+// Given the two halves of a corner that a new line leaves a cell by, returns where it goes on.
+// That's the opposite corner, between the same two lines, however many others meet there.
+//
+// The line runs to the right, so at least one of the corner's edges is on the vertex's left.
+fn Mesh.next_entry(self, arriving: Half, leaving: Half) -> Entry {
+  if not arriving.is_forward {
+    return @entry_at(Half { edge: @after(leaving.edge), is_forward: true })
   }
+
+  ceiling = @entry_at(Half { edge: @after(arriving.edge), is_forward: false })
+  Entry { ..ceiling, at: ceiling.at + 1 }
 }
+
+fn Mesh.after(self, edge: EdgeId) -> EdgeId { edge.next else panic("a line goes on past a vertex") }
 
 // Cuts an edge where a line crosses it, and returns the new vertex.
 fn Mesh.split_edge(edit self, left: EdgeId, crossing: LineId) -> VertexId {
@@ -260,6 +274,7 @@ fn Mesh.split_edge(edit self, left: EdgeId, crossing: LineId) -> VertexId {
   @vertices.push(Vertex { first: whole.line, second: crossing, leaving: right })
   @edges.push(Edge { ..whole, start: vertex })
   @edges[left].end = vertex
+  @edges[left].next = right
 
   above = @entry_at(Half { edge: left, is_forward: true })
   @cells[above.cell].boundary.insert(above.at + 1, Half { edge: right, is_forward: true })

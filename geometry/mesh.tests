@@ -40,3 +40,18 @@ test "each boundary is a closed walk that turns left" (lines: List<(Small, Small
     }
   }
 }
+
+test "an edge's next one is on its line, and starts at its end" (
+  lines: List<(Small, Small, Small)>,
+) {
+  var mesh = Mesh.new()
+  for (a, b, c) in lines {
+    if a != 0 or b != 0 { _ = mesh.add(Equation { a, b, c }) }
+  }
+
+  for edge in mesh.edges {
+    next = edge.next.map(id => mesh.edges[id])
+    expect (next is none) == (edge.end is none)
+    if next is some(right) { expect right.line == edge.line and right.start == edge.end }
+  }
+}
