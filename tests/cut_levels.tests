@@ -27,6 +27,20 @@ test "a median starts and ends at the limits on x, whatever the rest of the rang
     == ["down from (5/2, 3/2) to (3, 1) along 1", "flat from (3, 1) to infinity along 1"]
 }
 
+test "a cut median can count each label on a line" {
+  plane = arrange([(-1, 1, 0), (1, 1, 4), (0, 1, 1), (0, 2, 2), (0, -1, -1)])
+  range = Range(Fraction(0), Fraction(4))
+  expect route(plane, plane.median_in(range)) == [
+    "2 from (0, 1) to (1, 1) along 1",
+    "0 from (1, 1) to (2, 2) along 1",
+    "1 from (2, 2) to (3, 1) along 1",
+    "2 from (3, 1) to (4, 1) along 1",
+  ]
+
+  expect route(plane, plane.median_in(range, counting: :labels))
+    == ["2 from (0, 1) to (4, 1) along 3"]
+}
+
 test "a rank that has no level has none in any range" (frame: Frame, is_whole: Bool) {
   plane = triangle()
   expect plane.level_in(frame.range(plane, is_whole), each(0, 4)) is none

@@ -1,12 +1,6 @@
 import arrangement { Arrangement, Cell, CellId, Fraction, PlacesOutOfRange, Point, Side }
 import big { Integer }
-import ./helpers { Figure, Row, arrange, workshop }
-
-// Finds a cell by its sides, as in "<<>".
-fn cell_named(plane: Arrangement, name: Str) -> CellId {
-  sides = name.bytes.map(sign => if sign == '<' { Side.less } else { :greater })
-  plane.cells().first_where(cell => cell.sides == sides)?.id else panic("{name} can occur")
-}
+import ./helpers { Figure, Row, arrange, cell_named, workshop }
 
 fn decimals(plane: Arrangement, name: Str, places: Int? = none) -> Text {
   id = cell_named(plane, name)

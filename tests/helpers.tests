@@ -1,4 +1,6 @@
-import arrangement { Arrangement, Condition, Edge, Fraction, Point, Relation }
+import arrangement {
+  Arrangement, CellId, Condition, Edge, Fraction, Outcome, Place, Point, Relation, Side,
+}
 import big { Integer }
 import random
 
@@ -107,6 +109,23 @@ pub fn labeled(lines: [(Str, Int, Int, Int)]) -> Arrangement {
 
 pub fn workshop() -> Arrangement {
   labeled([("wood", 2, 3, 12), ("hours", 1, 1, 5), ("space", 1, 2, 7)])
+}
+
+table sign_of(outcome: Outcome) -> Str {
+  :less    => "<"
+  :equal   => "="
+  :greater => ">"
+}
+
+// A place is named by its outcomes, as in "<=>".
+pub fn name_of(plane: Arrangement, place: Place) -> Text {
+  plane.outcomes(place).map(sign_of).join("")
+}
+
+// Finds a cell by its sides, as in "<<>".
+pub fn cell_named(plane: Arrangement, name: Str) -> CellId {
+  sides = name.bytes.map(sign => if sign == '<' { Side.less } else { :greater })
+  plane.cells().first_where(cell => cell.sides == sides)?.id else panic("{name} can occur")
 }
 
 // Returns a point on an edge that isn't one of its ends.

@@ -1,5 +1,5 @@
 import arrangement { AddError, Arrangement, Equation, UnknownLabel }
-import ./helpers { Figure, arrange }
+import ./helpers { Figure, arrange, workshop }
 
 test "identical lines merge, and keep their labels and equations" {
   var plane = Arrangement()
@@ -16,12 +16,27 @@ test "lines merge even if one can't be negated in an Int" {
   expect arrange([(least, least, least), (1, 1, 1), (least, 0, 0), (1, 0, 0)]).line_count() == 2
 }
 
+test "a copy takes a label in capitals and an empty one, and the original is unchanged" {
+  original = workshop()
+  var plane = copy original
+  line = plane.add("Wood", 1, 0, 0)
+  expect plane.add("", -2, 0, 0) == line and plane.line(line).labels == ["Wood", ""]
+  expect (plane.line_count(), plane.vertex_count(), plane.edge_count(), plane.cell_count())
+    == (4, 4, 13, 10)
+  expect original.rules.size == 3 and original.cell_count() == 6
+}
+
 test "a refused line changes nothing" {
   var plane = Arrangement()
   plane.add("cost", 2, 3, 12)
   expect plane.add("flat", 0, 0, each(0, 1)) fails :not_a_line("flat")
   expect plane.add("cost", 1, 0, 0) fails :label_in_use("cost")
   expect plane.rules.keys() == ["cost"] and plane.cell_count() == 2
+}
+
+test "what isn't a line is refused as that, even if its label is in use" {
+  var plane = workshop()
+  expect plane.add("wood", 0, 0, each(0, 12)) fails :not_a_line("wood")
 }
 
 test "a failure names its label" {

@@ -1,15 +1,11 @@
 import arrangement {
   Arrangement, Condition, Fraction, Occurrence, Outcome, Place, Range, Relation, UnknownLabel,
 }
-import ./helpers { Figure, Row, arrange, arrange_shuffled, conditions_on, labeled, workshop }
+import ./helpers {
+  Figure, Row, arrange, arrange_shuffled, conditions_on, labeled, name_of, workshop,
+}
 import ./ranges { Frame }
 import ./ties_model { System, condition_system, expect_sample, has_points, system_of }
-
-table sign_of(outcome: Outcome) -> Str {
-  :less    => "<"
-  :equal   => "="
-  :greater => ">"
-}
 
 fn kind_and_id(place: Place) -> (Str, Int) {
   match place {
@@ -21,8 +17,7 @@ fn kind_and_id(place: Place) -> (Str, Int) {
 
 fn listed(plane: Arrangement, range: Range, conditions: [Condition] = []) -> List<Text> {
   found = plane.occurrences(range, conditions).map(each => {
-    signs = plane.outcomes(each.place).map(sign_of).join("")
-    "{kind_and_id(each.place).0} {signs} {each.sample}"
+    "{kind_and_id(each.place).0} {name_of(plane, each.place)} {each.sample}"
   })
 
   found.sorted()
@@ -56,6 +51,22 @@ test "four places of the workshop are within every limit" {
   ]
 }
 
+test "whole points between limits that aren't whole are listed by cell, edge and vertex" {
+  plane = workshop()
+  range = Range(Fraction(5, 2), Fraction(9, 2), Fraction(1, 2), Fraction(5, 2), is_whole: true)
+  found = plane.occurrences(range)
+  expect found.map(each => "{name_of(plane, each.place)} {each.sample}")
+    == ["<<< (3, 1)", ">>> (4, 2)", "<=< (4, 1)", "=== (3, 2)"]
+  expect plane.occurrences(range, [("hours", :equal)]) == found[2..]
+}
+
+test "with no lines, the one cell has the whole point that's nearest to 0" {
+  plane = Arrangement()
+  range = Range(Fraction(-7, 2), Fraction(-3, 2), Fraction(5, 2), Fraction(9), is_whole: true)
+  expect listed(plane, range) == ["cell  (-2, 3)"]
+  expect plane.outcomes(plane.occurrences(range)[0].place).is_empty()
+}
+
 test "a range may be a line, a point or nothing" {
   (one, two, three) = (Fraction(1), Fraction(2), Fraction(3))
   expect listed(workshop(), Range(lowest_y: one, highest_y: one)) == [
@@ -77,6 +88,11 @@ test "a range may be a line, a point or nothing" {
 test "a condition on an unknown label is refused, even in a range with no point" {
   range = Range(Fraction(1, 3), Fraction(2, 3), is_whole: each(false, true))
   expect workshop().occurrences(range, [("paint", :less)]) fails UnknownLabel { label: "paint" }
+}
+
+test "of two unknown labels, the first is named" {
+  unknown: List<Condition> = [("paint", :less), ("glue", :less)]
+  expect workshop().occurrences(Range(), unknown) fails UnknownLabel { label: "paint" }
 }
 
 test "rules that only a tie can meet occur on an edge" {

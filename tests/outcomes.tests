@@ -17,6 +17,11 @@ test "a misspelled label is refused, and not taken to be impossible" {
   expect plane.side(CellId(0), "zero") fails UnknownLabel { label: "zero" }
 }
 
+test "of two unknown labels, a search names the first" {
+  unknown: List<(Str, Side)> = [("paint", :less), ("glue", :less)]
+  expect workshop().cells_where(unknown) fails UnknownLabel { label: "paint" }
+}
+
 type Picks = List<(u8, Side)> where it.size <= 4
 
 test "a search finds the cells whose patterns match" (figure: Figure, picks: Picks) {

@@ -8,6 +8,14 @@ test "lines through one point make one vertex" {
   expect vertex.lines.map(id => plane.line(id).labels.join("=")) == ["1", "2", "3=4", "0"]
 }
 
+test "vertices are numbered as they're made" {
+  plane = arrange([(1, 0, 0), (0, 1, 0), (1, 1, 0), (1, -1, 0), (1, 1, 2), (-2, 1, 0)])
+  expect plane.edge_count() == 19 and plane.cell_count() == 15
+  expect plane.vertices().map(vertex => "{vertex.point}")
+    == ["(0, 0)", "(0, 2)", "(1, 1)", "(2, 0)", "(2/3, 4/3)"]
+  expect plane.vertex(VertexId(0)).lines.size == 5
+}
+
 test "a vertical edge has its left cell above it" {
   plane = arrange([(each(1, -1), 0, 0)])
   [edge] = plane.edges() else panic("there should be one edge")

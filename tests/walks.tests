@@ -1,5 +1,5 @@
 import arrangement { Arrangement, CellId, Fraction, LineId, Point }
-import ./helpers { Figure, Small, arrange, beside, point_inside }
+import ./helpers { Figure, Small, arrange, beside, cell_named, name_of, point_inside, workshop }
 
 // Returns the lines that two cells are on different sides of.
 fn lines_between(plane: Arrangement, one: CellId, other: CellId) -> Set<LineId> {
@@ -17,6 +17,23 @@ test "cells that only share a vertex aren't neighbors" {
   :cell(start) = plane.locate(Point { x: Fraction(5), y: Fraction(5) }) else panic("not a cell")
   reached = plane.neighbors(start).map(step => "{plane.sample(step.cell)}")
   expect reached == ["(-1, 1)", "(1, -1)"]
+}
+
+test "a path across the workshop crosses hours, wood and space" {
+  plane = workshop()
+  steps = plane.path(cell_named(plane, "<<<"), cell_named(plane, ">>>"))
+  expect steps.flat_map(step => plane.line(step.line).labels) == ["hours", "wood", "space"]
+  expect steps.map(step => name_of(plane, :cell(step.cell))) == ["<><", ">><", ">>>"]
+  expect plane.path(cell_named(plane, "<><"), cell_named(plane, "<><")).is_empty()
+}
+
+test "a point on an edge has outcomes, but no sides" {
+  (plane, point) = (workshop(), Point { x: Fraction(6), y: Fraction(0) })
+  :edge(id) = plane.locate(point) else panic("not an edge")
+  edge = plane.edge(id)
+  expect plane.line(edge.line).labels == ["wood"]
+  expect "{plane.vertex(try edge.start).point}" == "(3, 2)" and edge.end is none
+  expect plane.sides_at(point) is none and name_of(plane, :edge(id)) == "=><"
 }
 
 test "a cell's neighbors are the cells that are one line away" (figure: Figure, pick: u16) {
