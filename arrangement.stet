@@ -12,7 +12,8 @@ import ./geometry/fraction
 import ./geometry/lattice { is_no_later }
 import ./geometry/level { cut_level, is_along_lines, is_chain, is_chain_between, trace_level }
 import ./geometry/mesh { Half, Mesh, lines_are_distinct }
-import ./geometry/places { find_occurrences, is_in_order, is_in_place, sample_in }
+import ./geometry/occurrences { find_occurrences, is_in_order }
+import ./geometry/places { is_in_place, sample_in }
 import ./geometry/range as ranges
 import ./geometry/region
 import ./geometry/rounded { Rounded, is_exact_in, rounded_point }
@@ -36,7 +37,7 @@ pub type VertexId = mesh.VertexId
 pub type EdgeId = mesh.EdgeId
 pub type CellId = mesh.CellId
 pub type Place = walk.Place
-pub type Occurrence = places.Occurrence
+pub type Occurrence = occurrences.Occurrence
 pub type Piece = level.Piece
 
 // What was added under a label. Rules on one line each keep the equation that they were given, so

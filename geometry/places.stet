@@ -1,16 +1,12 @@
-// Finds the cells, edges and vertices that have points in a range, and the simplest of those.
+// The simplest point that a cell, an edge or a vertex has in a range.
 
 import ./equation { Equation, Point }
 import ./fraction { precedes }
-import ./mesh { CellId, EdgeId, Half, Mesh }
+import ./mesh { CellId, EdgeId, Mesh }
 import ./range { Range }
 import ./region { Region, difference }
-import ./sweep { Sweep }
-import ./verdict { Demand, meets_all, sample_meeting }
-import ./walk { Place, locate }
-
-// A place, with the simplest of its points that a question allows.
-pub data Occurrence { place: Place, sample: Point }
+import ./verdict { Demand, meets_all }
+import ./walk { Place }
 
 // Whether a point is strictly within a cell's edges, on an edge's line and strictly between its
 // ends, or at a vertex.
@@ -46,103 +42,8 @@ pub spec fn occurs_at(
   range.has(sample) and is_in_place(mesh, place, sample) and meets_all(demands, sample)
 }
 
-// Cells come first, then edges and then vertices, each by id.
-pub spec fn is_in_order(first: Place, second: Place) -> Bool {
-  match first {
-    :cell(id) => second is not :cell(other) or id <= other
-    :edge(id) => second is :vertex(_) or (second is :edge(other) and id <= other)
-    :vertex(id) => second is :vertex(other) and id <= other
-  }
-}
-
-// Sampling a place takes at least as long as this many tests of a point's side of a line.
-const place_work = 50
-
-// Returns each place that has points in the range that meet every demand: the cells, the edges and
-// then the vertices, each in order of id.
-//
-// If fractions count, those points make a convex region. So the places that hold them touch each
-// other, and it's enough to spread out from one of them.
-//
-// A few whole points may have millions of places between them, and a few places may hold millions
-// of whole points. There's no telling which beforehand, so a sweep of the points keeps pace with
-// the spread, and the first to finish says which places to sample.
-pub fn find_occurrences(mesh: Mesh, range: Range, demands: [Demand]) -> List<Occurrence> {
-  proved require mesh.is_linked(mesh.lines.size)
-  claim every each in result { occurs_at(mesh, range, demands, each.place, each.sample) }
-  claim every at in 1..result.size { is_in_order(result[at - 1].place, result[at].place) }
-
-  first = locate(mesh, sample_meeting(range, demands) else return [])
-  limits = range.with_fractions()
-  var found = List<Occurrence>(), pending: List<Place> = [first], seen = Set.of([first])
-  var whole_candidates = List<Place>(), sweep = Sweep.of(range)
-
-  // allow(may-not-terminate): a place is only pushed the first time that it's seen.
-  while pending.pop() is some(place) {
-    invariant every each in found { occurs_at(mesh, range, demands, each.place, each.sample) }
-
-    point = sample_meeting_in(mesh, limits, demands, place)
-    work = if point is none { place_work } else { place_work + demands.size }
-    if edit sweep is some(rival) and rival.advance(mesh, demands, work) {
-      whole_candidates = rival.places.keys()
-      break
-    }
-
-    sample = point else continue
-    for next in touching(mesh, place) {
-      if seen.add(next) { pending.push(next) }
-    }
-
-    if range.is_whole {
-      whole_candidates.push(place)
-    } else {
-      found.push(Occurrence { place, sample })
-    }
-  }
-
-  for place in whole_candidates {
-    invariant every each in found { occurs_at(mesh, range, demands, each.place, each.sample) }
-
-    sample = sample_meeting_in(mesh, range, demands, place) else continue
-    found.push(Occurrence { place, sample })
-  }
-
-  found.sort_by(each => order_of(each.place))
-  found
-}
-
-fn order_of(place: Place) -> (Int, Int) {
-  match place {
-    :cell(id) => (0, Int(id))
-    :edge(id) => (1, Int(id))
-    :vertex(id) => (2, Int(id))
-  }
-}
-
-// Returns the places that are on this one's boundary, or that have it on theirs.
-fn touching(mesh: Mesh, place: Place) -> List<Place> {
-  var places = List<Place>()
-  match place {
-    :cell(id) => for half in mesh.cells[id].boundary {
-      places.push(:edge(half.edge))
-      if mesh.head(half) is some(vertex) { places.push(:vertex(vertex)) }
-    }
-    :edge(id) => for is_forward in [true, false] {
-      half = Half { edge: id, is_forward }
-      places.push(:cell(mesh.cell_of(half)))
-      if mesh.head(half) is some(vertex) { places.push(:vertex(vertex)) }
-    }
-    :vertex(id) => for half in mesh.fan(id) {
-      places.push(:edge(half.edge))
-      places.push(:cell(mesh.cell_of(half)))
-    }
-  }
-
-  places
-}
-
 // No line crosses a place, so its points all meet a demand if one of them does.
-fn sample_meeting_in(mesh: Mesh, range: Range, demands: [Demand], place: Place) -> Point? {
+pub fn sample_meeting_in(mesh: Mesh, range: Range, demands: [Demand], place: Place) -> Point? {
   claim if result is some(sample) { occurs_at(mesh, range, demands, place, sample) }
 
   sample = try sample_in(mesh, range, place)

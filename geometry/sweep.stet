@@ -1,7 +1,6 @@
 // Finds the places that a range's whole points are in, one point at a time.
 //
-// A sweep only does as much work as it's been allowed, so it can run beside another search. Work is
-// counted in tests of which side of a line a point is on.
+// A sweep only does as much work as it's been allowed, so it can run beside another search.
 
 import big { Integer }
 import ./equation { Point }
@@ -11,9 +10,7 @@ import ./mesh { CellId, Mesh, bottom_cell }
 import ./range { Range }
 import ./verdict { Demand }
 import ./walk { Place, locate, walk_toward }
-
-// Making a point and recording its place takes about as long as this many tests.
-const point_work = 10
+import ./work
 
 // The whole numbers between two limits.
 type Run { first: Integer, count: Size }
@@ -44,7 +41,7 @@ pub fn Sweep.of(range: Range) -> Sweep? {
   point_count = try Size.of(try across.count.checked_mul(upward.count))
 
   // Every point is paid for first, so a sweep that's sure to be the slower search never starts.
-  Sweep { across, upward, point_count, credit: -point_count * point_work }
+  Sweep { across, upward, point_count, credit: -work.to_make_points(point_count) }
 }
 
 fn run_between(low: Fraction, high: Fraction) -> Run? {
@@ -57,35 +54,34 @@ fn run_between(low: Fraction, high: Fraction) -> Run? {
 fn Run.at(self, step: Size) -> Fraction { Fraction.whole(@first.add_int(step)) }
 
 // Allows some more work, and returns whether every point has now been tried.
-pub fn Sweep.advance(edit self, mesh: Mesh, demands: [Demand], work: Size) -> Bool {
+pub fn Sweep.advance(edit self, mesh: Mesh, demands: [Demand], allowed: Size) -> Bool {
   proved require mesh.is_linked(mesh.lines.size)
 
-  @credit += work
+  @credit += allowed
   while @points_done < @point_count {
     if @credit < 0 { return false }
 
     (column, row) = (@points_done / @upward.count, @points_done % @upward.count)
-    @credit -= @visit(mesh, demands, Point { x: @across.at(column), y: @upward.at(row) })
+    @visit(mesh, demands, Point { x: @across.at(column), y: @upward.at(row) })
     @points_done += 1
   }
 
   true
 }
 
-// Records a point's place if it meets every demand, and returns the work that took.
-fn Sweep.visit(edit self, mesh: Mesh, demands: [Demand], point: Point) -> Int {
+// Records a point's place if it meets every demand, and pays for the work.
+fn Sweep.visit(edit self, mesh: Mesh, demands: [Demand], point: Point) {
   proved require mesh.is_linked(mesh.lines.size)
 
-  if demands.find_where(demand => not demand.is_met_at(point)) is some(met) { return met }
+  demands_met = demands.find_where(demand => not demand.is_met_at(point)) else demands.size
+  @credit -= work.to_test_point(demands_met)
+  if demands_met < demands.size { return }
 
-  var work = demands.size
   for half in walk_toward(mesh, @cell, point) {
-    work += mesh.cells[@cell].boundary.size
+    @credit -= work.to_leave_cell(mesh.cells[@cell].boundary.size)
     @cell = mesh.cell_of(half.twin())
   }
 
+  @credit -= work.to_end_in_cell(mesh.cells[@cell].boundary.size)
   @places.add(locate(mesh, point, @cell))
-
-  // The last cell's edges are tested once to end the walk, and twice more by `locate`.
-  work + 3 * mesh.cells[@cell].boundary.size
 }
