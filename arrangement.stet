@@ -7,6 +7,7 @@ pub module
 
 part proofs/ranks
 
+import ./geometry/demand { Demand, meets_all }
 import ./geometry/equation { is_same_line, same_line_is_transitive, side_by_sign }
 import ./geometry/fraction
 import ./geometry/lattice { is_no_later }
@@ -18,9 +19,7 @@ import ./geometry/range as ranges
 import ./geometry/region
 import ./geometry/rounded { Rounded, is_exact_in, rounded_point }
 import ./geometry/sample { sample_point }
-import ./geometry/verdict {
-  Demand, find_reason, is_rising, meets_all, meets_chosen, meets_others, sample_meeting,
-}
+import ./geometry/verdict { find_reason, is_rising, meets_chosen, meets_others, sample_meeting }
 import ./geometry/walk
 
 pub type Fraction = fraction.Fraction
@@ -355,12 +354,11 @@ pub fn Arrangement.side(self, id: CellId, label: Str) -> Side fails UnknownLabel
 pub fn Arrangement.cells_where(self, outcomes: [(Str, Side)]) -> List<CellId> fails UnknownLabel {
   claim fails == outcomes.any(((label, _)) => not @rules.has(label))
 
-  conditions = outcomes.map(((label, side)) => {
-    rule = @rule(label)
-    walk.Condition { line: rule.line, equation: rule.equation, side }
+  demands = outcomes.map(((label, side)) => {
+    @demand(label, if side == :less { :less } else { :greater })
   })
 
-  walk.cells_meeting(@mesh, conditions)
+  walk.cells_meeting(@mesh, demands)
 }
 
 // Returns each place that has points in the range that meet every condition, with the simplest of
@@ -455,7 +453,8 @@ fn Arrangement.demands(self, conditions: [Condition]) -> List<Demand> {
   claim fails == conditions.any(((label, _)) => not @rules.has(label))
   claim if succeeds {
     result.size == conditions.size and every at, (label, relation) in conditions {
-      @rules.get(label) is some(rule) and result[at] == Demand { equation: rule.equation, relation }
+      @rules.get(label) is some(rule)
+        and result[at] == Demand { line: rule.line, equation: rule.equation, relation }
     }
   }
 
@@ -463,7 +462,12 @@ fn Arrangement.demands(self, conditions: [Condition]) -> List<Demand> {
     if succeeds { meets_all(result, point) == @meets(conditions, point) }
   }
 
-  conditions.map(((label, relation)) => Demand { equation: @rule(label).equation, relation })
+  conditions.map(((label, relation)) => @demand(label, relation))
+}
+
+fn Arrangement.demand(self, label: Str, relation: Relation) -> Demand {
+  Rule { line, equation } = @rule(label)
+  Demand { line, equation, relation }
 }
 
 fn Arrangement.rule(self, label: Str) -> Rule { @rules.get(label) else fail UnknownLabel { label } }

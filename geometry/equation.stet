@@ -87,6 +87,10 @@ internal fn Equation.position(self, side: Side?) -> Position {
   if (known == :greater) == @is_greater_above() { :above } else { :below }
 }
 
+internal fn Equation.sides_below_and_above(self) -> (Side, Side) {
+  if @is_greater_above() { (:less, :greater) } else { (:greater, :less) }
+}
+
 fn Equation.is_greater_above(self) -> Bool {
   if @b != 0 { @b > 0 } else { @a < 0 }
 }

@@ -1,12 +1,13 @@
 // Lists the places that have points in a range, by a spread over places or a sweep over points.
 
+import ./demand { Demand }
 import ./equation { Point }
 import ./mesh { Mesh }
 import ./places { occurs_at, sample_meeting_in }
 import ./range { Range }
 import ./spread { Spread }
 import ./sweep { Sweep }
-import ./verdict { Demand, sample_meeting }
+import ./verdict { sample_meeting }
 import ./walk { Place, locate }
 
 // A place, with the simplest of its points that a question allows.

@@ -1,11 +1,11 @@
 // The simplest point that a cell, an edge or a vertex has in a range.
 
+import ./demand { Demand, meets_all }
 import ./equation { Equation, Point }
 import ./fraction { precedes }
 import ./mesh { CellId, EdgeId, Mesh }
 import ./range { Range }
 import ./region { Region, difference }
-import ./verdict { Demand, meets_all }
 import ./walk { Place }
 
 // Whether a point is strictly within a cell's edges, on an edge's line and strictly between its

@@ -3,11 +3,11 @@
 // If fractions count, the points that meet some demands make a convex region. So the places that
 // hold them touch each other, and a spread only has to try those and the places beside them.
 
+import ./demand { Demand }
 import ./equation { Point }
 import ./mesh { Half, Mesh }
 import ./places { occurs_at, sample_meeting_in }
 import ./range { Range }
-import ./verdict { Demand }
 import ./walk { Place }
 import ./work
 

@@ -3,12 +3,12 @@
 // A sweep only does as much work as it's been allowed, so it can run beside another search.
 
 import big { Integer }
+import ./demand { Demand }
 import ./equation { Point }
 import ./fraction { Fraction }
 import ./integers { quotient_down, quotient_up }
 import ./mesh { CellId, Mesh, bottom_cell }
 import ./range { Range }
-import ./verdict { Demand }
 import ./walk { Place, locate, walk_toward }
 import ./work
 

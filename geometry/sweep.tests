@@ -21,10 +21,9 @@ test "a sweep finds the place of each whole point that meets the demands, at any
   var mesh = Mesh.new(), demands = List<Demand>()
   for (a, b, c, wanted) in rules {
     if a == 0 and b == 0 { continue }
-    _ = mesh.add(Equation { a, b, c })
-    if wanted is some(relation) {
-      demands.push(Demand { equation: Equation { a, b, c }, relation })
-    }
+    equation = Equation { a, b, c }
+    line = mesh.add(equation)
+    if wanted is some(relation) { demands.push(Demand { line, equation, relation }) }
   }
 
   var expected = Set<Place>()

@@ -1,28 +1,9 @@
 // Whether conditions can occur together in a range, and if not, which of them are to blame.
 
-import ./equation { Equation, Point }
+import ./demand { Demand, meets_all }
+import ./equation { Point }
 import ./lattice { is_no_later }
 import ./range { Range }
-import ./region { Relation }
-
-// What a condition asks of a point, once its label has been looked up.
-pub data Demand { equation: Equation, relation: Relation }
-
-pub spec fn Demand.holds_at(self, point: Point) -> Bool { @relation.fits(@equation.excess(point)) }
-
-pub spec fn meets_all(demands: [Demand], point: Point) -> Bool {
-  every demand in demands { demand.holds_at(point) }
-}
-
-pub fn Demand.is_met_at(self, point: Point) -> Bool {
-  claim result == @holds_at(point)
-
-  match @equation.side_of(point) {
-    some(:less) => @relation is :less | :at_most
-    none => @relation is :at_most | :equal | :at_least
-    some(:greater) => @relation is :at_least | :greater
-  }
-}
 
 // Returns the simplest point of the range that meets every demand, or none if there's no such
 // point.

@@ -1,6 +1,7 @@
 // Walks from cell to cell.
 
-import ./equation { Equation, Point, Position, Side }
+import ./demand { Demand }
+import ./equation { Point, Position }
 import ./mesh { CellId, EdgeId, Half, LineId, Mesh, VertexId, bottom_cell }
 
 // Each point of the plane is in exactly one of these.
@@ -71,17 +72,17 @@ pub fn locate(mesh: Mesh, point: Point, start: CellId = bottom_cell) -> Place {
   }
 }
 
-// Asks for one side of an equation, whose line is in the mesh.
-pub data Condition { line: LineId, equation: Equation, side: Side }
-
-// Returns the cells that meet every condition, in order of id. It climbs from the bottom cell and
-// counts the conditions that aren't met, which only changes by those of the line that's crossed.
-pub fn cells_meeting(mesh: Mesh, conditions: [Condition]) -> List<CellId> {
+// Returns the cells that meet every demand, in order of id. It climbs from the bottom cell and
+// counts the demands that aren't met, which only changes by those of the line that's crossed.
+pub fn cells_meeting(mesh: Mesh, demands: [Demand]) -> List<CellId> {
   var change_going_up = SideTable<LineId, Int>.filled(mesh.lines, 0), unmet_at_bottom = 0
-  for condition in conditions {
-    wants_above = condition.equation.position(condition.side) == :above
-    change_going_up[condition.line] += if wants_above { -1 } else { 1 }
-    if wants_above { unmet_at_bottom += 1 }
+  for demand in demands {
+    (below, above) = demand.equation.sides_below_and_above()
+    if not demand.is_met_on(above) { change_going_up[demand.line] += 1 }
+    if not demand.is_met_on(below) {
+      change_going_up[demand.line] -= 1
+      unmet_at_bottom += 1
+    }
   }
 
   var is_seen = SideTable<CellId, Bool>.filled(mesh.cells, false), found = List<CellId>()
