@@ -650,12 +650,10 @@ pub spec fn is_drawn_at(conditions: [Condition], reason: [Condition], positions:
     and every at, position in positions { reason[at] == conditions[position] }
 }
 
-// Whether the point is strictly above each edge that has the cell above it, and strictly below each
-// that has it below.
+// Whether the point is strictly within all of a cell's edges. This is the name that a caller's own
+// claims can use, since the mesh is private.
 pub spec fn Arrangement.is_within(self, cell: CellId, point: Point) -> Bool {
-  every half: Half {
-    if @mesh.has_on_left(half, Int(cell)) { @mesh.is_left_of(half, point) }
-  }
+  @mesh.is_inside(cell, point)
 }
 
 // Whether an edge has the cell above or below it.

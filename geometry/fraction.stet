@@ -64,6 +64,9 @@ pub spec fn precedes(low: Fraction, high: Fraction) -> Bool {
 }
 
 // The fractions that are strictly between two bounds. A bound that's none is no bound.
+//
+// That's all that an open cell needs. An Interval can also include its ends, but what's proved of
+// its simplest number is less, as sample.stet says.
 pub data Span { low: Fraction? = none, high: Fraction? = none }
 
 pub spec fn Span.has(self, value: Fraction) -> Bool {

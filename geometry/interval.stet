@@ -1,4 +1,5 @@
-// The values that are left for one unknown, where an end may be included.
+// The values that are left for one unknown, where an end may be included. An open cell uses the
+// plainer Span, and sample.stet says why.
 
 import big { Integer }
 import ./fraction { Fraction, simplest_between }

@@ -8,17 +8,20 @@ import ./range { Range }
 // A straight stretch of a chain, along these edges of one line. An end that's none is at infinity.
 pub data Piece { line: LineId, start: Point?, end: Point?, edges: List<EdgeId> }
 
-// Whether the pieces run from infinity to infinity, each taking over where another line's ends.
-pub spec fn is_chain(pieces: [Piece]) -> Bool {
+// Whether the pieces run from one x to another, each taking over where another line's ends. An x
+// that's none is at infinity.
+pub spec fn is_chain_between(pieces: [Piece], from: Fraction?, to: Fraction?) -> Bool {
   pieces.size > 0
-    and pieces[0].start is none
-    and pieces[pieces.size - 1].end is none
+    and identical(pieces[0].start?.x, from)
+    and identical(pieces[pieces.size - 1].end?.x, to)
     and every at in 1..pieces.size {
       pieces[at].start is not none
         and identical(pieces[at].start, pieces[at - 1].end)
         and pieces[at].line != pieces[at - 1].line
     }
 }
+
+pub spec fn is_chain(pieces: [Piece]) -> Bool { is_chain_between(pieces, none, none) }
 
 // Whether each piece is on a line that isn't vertical, and its ends are points of that line.
 pub spec fn is_along_lines(mesh: Mesh, pieces: [Piece]) -> Bool {
@@ -88,19 +91,6 @@ fn pick(lines: [LineId], rank: Int, weight: fn(LineId) -> Size) -> (Size, Int)? 
   }
 
   none
-}
-
-// Whether the pieces run from one x to another, each taking over where another line's ends. An x
-// that's none is at infinity.
-pub spec fn is_chain_between(pieces: [Piece], from: Fraction?, to: Fraction?) -> Bool {
-  pieces.size > 0
-    and identical(pieces[0].start?.x, from)
-    and identical(pieces[pieces.size - 1].end?.x, to)
-    and every at in 1..pieces.size {
-      pieces[at].start is not none
-        and identical(pieces[at].start, pieces[at - 1].end)
-        and pieces[at].line != pieces[at - 1].line
-    }
 }
 
 // Cuts a whole chain to a range's limits on x. If they're equal, what's left is a point of the

@@ -50,7 +50,8 @@ pub fn sample_meeting_in(mesh: Mesh, range: Range, demands: [Demand], place: Pla
   if demands.all(demand => demand.is_met_at(sample)) { sample } else { none }
 }
 
-// Returns the simplest point that a place has in the range, or none if it has none there.
+// Returns the simplest point that a place has in the range, or none if it has none there. For a
+// cell with no limits there's also `sample_point`, and sample.stet says why.
 pub fn sample_in(mesh: Mesh, range: Range, place: Place) -> Point? {
   claim if result is some(sample) { range.has(sample) and is_in_place(mesh, place, sample) }
   claim every point: Point {

@@ -1,4 +1,9 @@
 // Chooses a point inside a cell.
+//
+// With no limits, `sample_in` in places.stet gives the same point, and a test holds the two to
+// that. This one earns its place in two ways. It reads the cell's reach from its corners, where
+// `sample_in` has to search, which took 1.3 to 1.6 times as long with coefficients up to a million.
+// And its y is proved to be the simplest, which that of `sample_in` isn't.
 
 import ./equation { Point, position_by_height, position_by_x }
 import ./fraction { Fraction, Span, precedes, simplest_between }
