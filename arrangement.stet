@@ -5,7 +5,7 @@
 
 pub module
 
-part proofs/ranks
+part proofs/labels, proofs/ranks, proofs/reasons, proofs/steps
 
 import ./geometry/demand { Demand, meets_all }
 import ./geometry/equation { is_same_line, same_line_is_transitive, side_by_sign }
@@ -189,16 +189,7 @@ pub fn Arrangement.add(edit self, label: Str, a: Int, b: Int, c: Int) -> ignorab
   @labels_by_line.grow_to(@mesh.lines.size, [])
   @labels_by_line[Int(line)].push(label)
   @rules[label] = Rule { equation: added, line }
-
-  // The new entry comes last, so it only adds a label to the end of its own line's.
-  spec entry = @rules.entry_list()[@rules.size - 1]
-  prove @rules.entry_list() == (old @rules).entry_list() + [entry]
-  prove every number in 0..@labels_by_line.size {
-    @labels_by_line[number] == labels_on(@rules.entry_list(), number)
-  } by {
-    if number >= old @labels_by_line.size { no_labels((old @rules).entry_list(), number) }
-  }
-
+  proof a_new_rule_adds_one_label(old self, @rules.entry_list())
   line
 }
 
@@ -431,33 +422,13 @@ pub fn Arrangement.verdict(self, range: Range, conditions: [Condition]) -> Verdi
 
   positions = find_reason(range, demands)
   reason = positions.map(at => conditions[at])
-  prove is_drawn_at(conditions, reason, positions)
-  prove every point: Point {
-    if @meets(reason, point) { meets_chosen(demands, 0, positions, point) }
-  }
-
-  prove every spared in 0..reason.size {
-    any point: Point { range.has(point) and @meets_all_but(reason, spared, point) }
-  } by {
-    prove every point: Point {
-      if meets_others(demands, 0, positions, positions[spared], point) {
-        @meets_all_but(reason, spared, point)
-      }
-    }
-  }
-
+  proof a_reason_is_its_positions(self, conditions, demands, positions, reason)
   :impossible(reason)
 }
 
 fn Arrangement.demands(self, conditions: [Condition]) -> List<Demand> {
   claim fails == conditions.any(((label, _)) => not @rules.has(label))
-  claim if succeeds {
-    result.size == conditions.size and every at, (label, relation) in conditions {
-      @rules.get(label) is some(rule)
-        and result[at] == Demand { line: rule.line, equation: rule.equation, relation }
-    }
-  }
-
+  claim if succeeds { @are_demands_of(conditions, result) }
   claim every point: Point {
     if succeeds { meets_all(result, point) == @meets(conditions, point) }
   }
@@ -639,6 +610,14 @@ pub spec fn Arrangement.meets_all_but(
   }
 }
 
+// Whether each demand is the condition at its position, with the label looked up.
+spec fn Arrangement.are_demands_of(self, conditions: [Condition], demands: [Demand]) -> Bool {
+  demands.size == conditions.size and every at, (label, relation) in conditions {
+    @rules.get(label) is some(rule)
+      and demands[at] == Demand { line: rule.line, equation: rule.equation, relation }
+  }
+}
+
 // Whether the reason is some of the conditions, in their order.
 pub spec fn is_drawn_from(conditions: [Condition], reason: [Condition]) -> Bool {
   any positions: List<Size> { is_drawn_at(conditions, reason, positions) }
@@ -683,51 +662,4 @@ pub spec fn Arrangement.leads_toward(self, step: Step, point: Point) -> Bool {
 // The labels of the rules that are on a line, in order.
 pub spec fn labels_on(rules: [MapEntry<Text, Rule>], line: Int) -> [Text] {
   rules.filter(entry => Int(entry.value.line) == line).map(entry => entry.key)
-}
-
-proof fn no_labels(rules: [MapEntry<Text, Rule>], line: Int) {
-  require every entry in rules { Int(entry.value.line) != line }
-  claim labels_on(rules, line).size == 0
-}
-
-// Two labels share a line just when one's equation is a multiple of the other's.
-pub proof fn identical_lines_merge(plane: Arrangement, one: Text, other: Text) {
-  require plane.rules.has(one), plane.rules.has(other)
-
-  spec first = plane.rules[one]
-  spec second = plane.rules[other]
-  claim (first.line == second.line) == is_same_line(first.equation, second.equation)
-
-  spec first_line = plane.mesh.lines[first.line].equation
-  spec second_line = plane.mesh.lines[second.line].equation
-  lines_are_distinct(plane.mesh, first.line, second.line)
-  if first.line == second.line {
-    same_line_is_transitive(first.equation, first_line, second.equation)
-  } else if is_same_line(first.equation, second.equation) {
-    // Then their lines would be the same too, and no line is there twice.
-    same_line_is_transitive(first_line, first.equation, second.equation)
-    same_line_is_transitive(first_line, second.equation, second_line)
-  }
-}
-
-// Points within neighboring cells, such as their samples, are on different sides of each rule on
-// the line between them.
-pub proof fn a_step_changes_sides(
-  plane: Arrangement,
-  cell: CellId,
-  step: Step,
-  rule: Rule,
-  here: Point,
-  there: Point,
-) {
-  require plane.is_step_from(cell, step), plane.rules.values().has(rule), rule.line == step.line
-  require plane.is_within(cell, here), plane.is_within(step.cell, there)
-  claim side_by_sign(rule.equation.excess(here)) != side_by_sign(rule.equation.excess(there))
-
-  spec is_going_down = plane.mesh.edges[step.edge].above == cell
-  spec above = if is_going_down { here } else { there }
-  spec below = if is_going_down { there } else { here }
-  prove plane.mesh.is_left_of(Half { edge: step.edge, is_forward: true }, above)
-  prove plane.mesh.is_left_of(Half { edge: step.edge, is_forward: false }, below)
-  equation.line_separates(plane.mesh.lines[step.line].equation, rule.equation, above, below)
 }
