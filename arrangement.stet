@@ -5,6 +5,11 @@
 
 pub module
 
+// The calls, by subject. The claims at the top of each say what it promises.
+part calls/walks   // locate, neighbors, path
+part calls/levels  // level, median, level_in, median_in, rank_count
+
+// The lemmas behind those claims, and two laws that span several calls.
 part proofs/labels, proofs/ranks, proofs/reasons, proofs/steps
 
 import ./geometry/demand { Demand, meets_all }
@@ -89,12 +94,6 @@ pub data DecimalSample {
   // isn't. If not, a spreadsheet rounds them again, which may move the point out of its cell.
   fits_spreadsheet: Bool,
 }
-
-// A move across one edge, into `cell`.
-pub data Step { edge: EdgeId, line: LineId, cell: CellId }
-
-// Whether a line with several labels takes up one rank, or one for each label.
-pub type Counting = lines | labels
 
 // How a·x + b·y compares with c, all over a cell, an edge or a vertex.
 pub type Outcome = less | equal | greater
@@ -456,122 +455,6 @@ pub fn Arrangement.sides_at(self, point: Point) -> List<Side>? {
   sides
 }
 
-// Returns the cell, edge or vertex that a point is in.
-pub fn Arrangement.locate(self, point: Point) -> Place {
-  claim if result is :cell(id) { @is_within(id, point) }
-  claim if result is :edge(id) { @mesh.is_on_edge(id, point) }
-  claim if result is :vertex(id) { @mesh.point(id) == point }
-
-  walk.locate(@mesh, point)
-}
-
-// Returns a step across each of a cell's edges, in the order of its `edges`.
-pub fn Arrangement.neighbors(self, id: CellId) -> List<Step> {
-  claim every step in result { @is_step_from(id, step) }
-  claim every edge: EdgeId {
-    if @touches(id, edge) {
-      any step in result { step.edge == edge }
-    }
-  }
-
-  @mesh.boundary(id).map(half => @step_across(half))
-}
-
-// Returns a shortest way from one cell to another. It crosses each line between them once, and no
-// other.
-pub fn Arrangement.path(self, start: CellId, goal: CellId) -> List<Step> {
-  claim every at, step in result {
-    @is_step_from(if at == 0 { start } else { result[at - 1].cell }, step)
-  }
-
-  claim (result.last()?.cell else start) == goal
-
-  // Each step is to the goal's side of its line, and no such step is left at the end.
-  claim every step in result { @leads_toward(step, @sample(goal)) }
-  claim every step: Step {
-    if @is_step_from(result.last()?.cell else start, step) {
-      not @leads_toward(step, @sample(goal))
-    }
-  }
-
-  steps = walk.walk_toward(@mesh, start, @sample(goal)).map(half => @step_across(half))
-  if (steps.last()?.cell else start) != goal { panic("a sample is in no cell but its own") }
-  steps
-}
-
-fn Arrangement.step_across(self, half: Half) -> Step {
-  Step { edge: half.edge, line: @mesh.line_of(half.edge), cell: @mesh.cell_of(half.twin()) }
-}
-
-// Returns the chain that follows the kth lowest line from left to right, or none unless k is from 1
-// to `rank_count`. Each piece is on a different line from the one before.
-pub fn Arrangement.level(self, k: Int, counting: Counting = :lines) -> List<Piece>? {
-  claim (result is not none) == (1 <= k <= @sloped_count(counting))
-  claim if result is some(pieces) { is_chain(pieces) and is_along_lines(@mesh, pieces) }
-
-  proof ranks_add_up(self, counting)
-  trace_level(@mesh, k, line => @ranks_of(line, counting))
-}
-
-// Returns the middle level, or the lower of the middle two. It's none if no line has a rank.
-pub fn Arrangement.median(self, counting: Counting = :lines) -> List<Piece>? {
-  claim (result is none) == (@sloped_count(counting) == 0)
-  claim result == @level(@rank_count(counting) - @rank_count(counting) / 2, counting)
-  claim if result is some(pieces) { is_chain(pieces) and is_along_lines(@mesh, pieces) }
-
-  @level(@rank_count(counting).ceil_div(2), counting)
-}
-
-// Returns a level, cut to a range's limits on x. The rest of the range doesn't apply. If the limits
-// are equal, it's one piece with no edges, on the line that has the rank just right of them.
-pub fn Arrangement.level_in(
-  self,
-  range: Range,
-  k: Int,
-  counting: Counting = :lines,
-) -> List<Piece>? {
-  claim (result is not none) == (1 <= k <= @sloped_count(counting))
-  claim if result is some(pieces) {
-    is_chain_between(pieces, range.lowest_x, range.highest_x) and is_along_lines(@mesh, pieces)
-  }
-
-  cut_level(@mesh, try @level(k, counting), range)
-}
-
-// The same for the median.
-pub fn Arrangement.median_in(self, range: Range, counting: Counting = :lines) -> List<Piece>? {
-  claim (result is none) == (@sloped_count(counting) == 0)
-  claim if result is some(pieces) {
-    is_chain_between(pieces, range.lowest_x, range.highest_x) and is_along_lines(@mesh, pieces)
-  }
-
-  cut_level(@mesh, try @median(counting), range)
-}
-
-// Returns the number of levels. A vertical line has no height, so it doesn't count.
-pub fn Arrangement.rank_count(self, counting: Counting = :lines) -> Size {
-  claim result == @sloped_count(counting)
-
-  proof ranks_add_up(self, counting)
-  @mesh.far_left.sum(line => @ranks_of(line, counting))
-}
-
-fn Arrangement.ranks_of(self, line: LineId, counting: Counting) -> Size {
-  if @mesh.lines[line].equation.is_vertical() { return 0 }
-  match counting {
-    :lines => 1
-    :labels => @labels_by_line[Int(line)].size
-  }
-}
-
-// The number of lines, or of labels, that aren't vertical.
-pub spec fn Arrangement.sloped_count(self, counting: Counting) -> Int {
-  match counting {
-    :lines => @mesh.lines.count(line => line.equation.b != 0)
-    :labels => @rules.entry_list().count(entry => entry.value.equation.b != 0)
-  }
-}
-
 // Whether the point is strictly on the given side of each rule, in exact arithmetic.
 pub spec fn Arrangement.is_pattern_of(self, sides: [Side], point: Point) -> Bool {
   sides.size == @rules.size and every at, rule in @rules.values() {
@@ -639,24 +522,6 @@ pub spec fn Arrangement.is_within(self, cell: CellId, point: Point) -> Bool {
 pub spec fn Arrangement.touches(self, cell: CellId, edge: EdgeId) -> Bool {
   @mesh.has_on_left(Half { edge, is_forward: true }, Int(cell))
     or @mesh.has_on_left(Half { edge, is_forward: false }, Int(cell))
-}
-
-// Whether a step goes across one of this cell's edges, into the cell on its other side.
-pub spec fn Arrangement.is_step_from(self, cell: CellId, step: Step) -> Bool {
-  @mesh.edges.get(Int(step.edge)) is some(edge)
-    and edge.line == step.line
-    and ((edge.above == cell and edge.below == step.cell)
-      or (edge.below == cell and edge.above == step.cell))
-}
-
-// Whether a step arrives on the side of its edge that the point is on.
-pub spec fn Arrangement.leads_toward(self, step: Step, point: Point) -> Bool {
-  any half in [
-    Half { edge: step.edge, is_forward: true },
-    Half { edge: step.edge, is_forward: false },
-  ] {
-    @mesh.has_on_left(half, Int(step.cell)) and @mesh.is_left_of(half, point)
-  }
 }
 
 // The labels of the rules that are on a line, in order.
