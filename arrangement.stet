@@ -6,6 +6,8 @@
 pub module
 
 // The calls, by subject. The claims at the top of each say what it promises.
+part calls/cells       // cell_count, cell, cells, sample, side, sides_at
+part calls/decimals    // decimal_sample
 part calls/conditions  // cells_where, occurrences, outcomes, verdict
 part calls/walks       // locate, neighbors, path
 part calls/levels      // level, median, level_in, median_in, rank_count
@@ -73,29 +75,6 @@ pub data Edge {
   below: CellId,
 }
 
-// An open, convex region that no line passes through.
-pub data Cell {
-  id: CellId,
-  sample: Point,
-
-  // The cell's side of each rule, in the order in which they were added.
-  sides: List<Side>,
-
-  // These run counterclockwise. If the cell is unbounded, the first comes in from infinity.
-  edges: List<EdgeId>,
-  is_bounded: Bool,
-}
-
-// A cell's sample as text, with the same number of decimal places in x and y.
-pub data DecimalSample {
-  x: Text,
-  y: Text,
-
-  // Whether x and y each have at most 15 digits, from the first that isn't 0 to the last that
-  // isn't. If not, a spreadsheet rounds them again, which may move the point out of its cell.
-  fits_spreadsheet: Bool,
-}
-
 pub type Arrangement {
   // The rules by label, in the order in which they were added.
   pub readonly rules: Map<Text, Rule>,
@@ -134,16 +113,6 @@ pub data UnknownLabel { label: Text }
 
 pub UnknownLabel is Shown {
   fn text(self) -> Text { "there's no line labeled \"{@label}\"" }
-}
-
-const max_places_asked = 18
-
-pub data PlacesOutOfRange { places: Int }
-
-pub PlacesOutOfRange is Shown {
-  fn text(self) -> Text {
-    "the fewest decimal places must be from 0 to {max_places_asked}, not {@places}"
-  }
 }
 
 // Returns the whole plane, as one cell.
@@ -187,7 +156,6 @@ pub fn Arrangement.add(edit self, label: Str, a: Int, b: Int, c: Int) -> ignorab
 pub fn Arrangement.line_count(self) -> Size { @mesh.lines.size }
 pub fn Arrangement.vertex_count(self) -> Size { @mesh.vertices.size }
 pub fn Arrangement.edge_count(self) -> Size { @mesh.edges.size }
-pub fn Arrangement.cell_count(self) -> Size { @mesh.cells.size }
 
 pub fn Arrangement.line(self, id: LineId) -> Line {
   claim result.id == id and result.labels == labels_on(@rules.entry_list(), Int(id))
@@ -239,135 +207,7 @@ pub fn Arrangement.edges(self) -> List<Edge> {
   List.filled_by(@edge_count(), number => @edge(EdgeId(number)))
 }
 
-pub fn Arrangement.cell(self, id: CellId) -> Cell {
-  claim result.id == id and @is_pattern_of(result.sides, result.sample)
-  claim result.sample == @sample(id) and @is_within(id, result.sample)
-  claim every edge: EdgeId { result.edges.has(edge) == @touches(id, edge) }
-
-  boundary = @mesh.boundary(id)
-  sample = @sample(id)
-  Cell {
-    id,
-    sample,
-    sides: @sides_at(sample) else panic("a cell's sample point isn't on a line"),
-    edges: boundary.map(half => half.edge),
-    is_bounded: boundary.first() is some(half) and @mesh.tail(half) is not none,
-  }
-}
-
-// n lines make up to about n²/2 cells, each with n sides. If that's too much to hold at once, ask
-// for one cell at a time.
-pub fn Arrangement.cells(self) -> List<Cell> {
-  claim result.size == @mesh.cells.size
-  claim every number, cell in result { cell == @cell(CellId(number)) }
-
-  List.filled_by(@cell_count(), number => @cell(CellId(number)))
-}
-
-// Returns the simplest point in a cell, without working out its sides.
-pub fn Arrangement.sample(self, id: CellId) -> Point {
-  claim @is_within(id, result)
-
-  sample_point(@mesh, id)
-}
-
-// Returns a cell's sample, rounded to the nearest, with a half going away from zero. If that would
-// put it on a line or in another cell, it gets as few more places as keep it in its own.
-pub fn Arrangement.decimal_sample(self, id: CellId, fewest_places: Int = 2) -> DecimalSample
-    fails PlacesOutOfRange {
-  spec needed = @places_needed(@sample(id), fewest_places)
-  claim fails == not (0 <= fewest_places <= 18)
-  claim if succeeds {
-    Rounded(@sample(id).x, needed).is_spelled_by(result.x)
-      and Rounded(@sample(id).y, needed).is_spelled_by(result.y)
-  }
-
-  // It's said to fit just when rounding to 15 digits would change neither number.
-  claim if succeeds {
-    result.fits_spreadsheet
-      == (is_exact_in(15, Rounded(@sample(id).x, needed).units.magnitude.value())
-        and is_exact_in(15, Rounded(@sample(id).y, needed).units.magnitude.value()))
-  }
-
-  if not 0 <= fewest_places <= max_places_asked { fail PlacesOutOfRange { places: fewest_places } }
-
-  sample = @sample(id)
-  places = @places_needed(sample, fewest_places)
-  (x, y) = (Rounded(sample.x, places), Rounded(sample.y, places))
-  DecimalSample {
-    x: x.text(),
-    y: y.text(),
-    fits_spreadsheet: x.fits_spreadsheet() and y.fits_spreadsheet(),
-  }
-}
-
-// Returns the least number of places, from `fewest` up, at which rounding changes none of a
-// sample's sides. Each is tried in turn, since more places may leave a cell that fewer stayed in.
-fn Arrangement.places_needed(self, sample: Point, fewest: Size) -> Size {
-  claim result >= fewest
-  claim @sides_at(rounded_point(sample, result)) is some(sides) and @is_pattern_of(sides, sample)
-  claim every fewer in fewest..result {
-    if rounded_point(sample, fewer) returns point {
-      if @sides_at(point) returns sides { sides != @sides_at(sample) }
-    }
-  }
-
-  sides = @sides_at(sample) else panic("a cell's sample point isn't on a line")
-  var places = fewest
-
-  // allow(may-not-terminate): a cell is open, so it has every point that's near enough its sample.
-  while @sides_at(rounded_point(sample, places)) != sides { places += 1 }
-
-  places
-}
-
-// Returns a cell's side of one rule.
-pub fn Arrangement.side(self, id: CellId, label: Str) -> Side fails UnknownLabel {
-  claim fails == not @rules.has(label)
-  claim if succeeds {
-    side_by_sign(@rules[label].equation.excess(@sample(id))) == result
-  }
-
-  @rule(label).equation.side_of(@sample(id)) else panic("a cell's sample point isn't on a line")
-}
-
 fn Arrangement.rule(self, label: Str) -> Rule { @rules.get(label) else fail UnknownLabel { label } }
-
-// Returns a point's side of each rule, or none if it's on a line.
-pub fn Arrangement.sides_at(self, point: Point) -> List<Side>? {
-  claim if result is some(sides) {
-    @is_pattern_of(sides, point)
-  } else {
-    @rules.values().any(rule => rule.equation.excess(point) == 0)
-  }
-
-  var sides = List<Side>()
-  for _, rule in @rules { sides.push(try rule.equation.side_of(point)) }
-  sides
-}
-
-// Whether the point is strictly on the given side of each rule, in exact arithmetic.
-pub spec fn Arrangement.is_pattern_of(self, sides: [Side], point: Point) -> Bool {
-  sides.size == @rules.size and every at, rule in @rules.values() {
-    if sides[at] == :less {
-      rule.equation.excess(point) < 0
-    } else {
-      rule.equation.excess(point) > 0
-    }
-  }
-}
-
-// Whether the point is strictly within all of a cell's edges. This is the name that a caller's own
-// claims can use, since the mesh is private.
-pub spec fn Arrangement.is_within(self, cell: CellId, point: Point) -> Bool {
-  @mesh.is_inside(cell, point)
-}
-
-// Whether an edge has the cell above or below it.
-pub spec fn Arrangement.touches(self, cell: CellId, edge: EdgeId) -> Bool {
-  @mesh.has_on_left(Half { edge, is_forward: true }, Int(cell))
-    or @mesh.has_on_left(Half { edge, is_forward: false }, Int(cell))
-}
 
 // The labels of the rules that are on a line, in order.
 pub spec fn labels_on(rules: [MapEntry<Text, Rule>], line: Int) -> [Text] {
