@@ -5,7 +5,7 @@
 
 pub module
 
-// The calls, by subject. The claims at the top of each say what it promises.
+// The calls, by subject. The claims at the top of a call are what it's proved to do.
 part calls/lines       // new, add, line_count, line, lines
 part calls/edges       // vertex_count, vertex, vertices, edge_count, edge, edges
 part calls/cells       // cell_count, cell, cells, sample, side, sides_at
@@ -32,6 +32,7 @@ import ./geometry/sample { sample_point }
 import ./geometry/verdict { find_reason, is_rising, meets_chosen, meets_others, sample_meeting }
 import ./geometry/walk
 
+// The types that callers need from geometry/. The rest are declared beside their calls.
 pub type Fraction = fraction.Fraction
 pub type Point = equation.Point
 pub type Equation = equation.Equation

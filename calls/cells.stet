@@ -17,6 +17,7 @@ pub data Cell {
 
 pub fn Arrangement.cell_count(self) -> Size { @mesh.cells.size }
 
+// Returns a cell with its sample, and its side of every rule.
 pub fn Arrangement.cell(self, id: CellId) -> Cell {
   claim result.id == id and @is_pattern_of(result.sides, result.sample)
   claim result.sample == @sample(id) and @is_within(id, result.sample)
@@ -27,14 +28,14 @@ pub fn Arrangement.cell(self, id: CellId) -> Cell {
   Cell {
     id,
     sample,
-    sides: @sides_at(sample) else panic("a cell's sample point isn't on a line"),
+    sides: off_the_lines(@sides_at(sample)),
     edges: boundary.map(half => half.edge),
     is_bounded: boundary.first() is some(half) and @mesh.tail(half) is not none,
   }
 }
 
-// n lines make up to about n²/2 cells, each with n sides. If that's too much to hold at once, ask
-// for one cell at a time.
+// Returns every cell, in order of id. n lines make up to about n²/2 cells, each with n sides. If
+// that's too much to hold at once, ask for one cell at a time.
 pub fn Arrangement.cells(self) -> List<Cell> {
   claim result.size == @mesh.cells.size
   claim every number, cell in result { cell == @cell(CellId(number)) }
@@ -56,7 +57,7 @@ pub fn Arrangement.side(self, id: CellId, label: Str) -> Side fails UnknownLabel
     side_by_sign(@rules[label].equation.excess(@sample(id))) == result
   }
 
-  @rule(label).equation.side_of(@sample(id)) else panic("a cell's sample point isn't on a line")
+  off_the_lines(@rule(label).equation.side_of(@sample(id)))
 }
 
 // Returns a point's side of each rule, or none if it's on a line.
@@ -95,4 +96,11 @@ pub spec fn Arrangement.is_within(self, cell: CellId, point: Point) -> Bool {
 pub spec fn Arrangement.touches(self, cell: CellId, edge: EdgeId) -> Bool {
   @mesh.has_on_left(Half { edge, is_forward: true }, Int(cell))
     or @mesh.has_on_left(Half { edge, is_forward: false }, Int(cell))
+}
+
+// ---- Private helpers ----
+
+// Unwraps a sample's side or sides, which would only be none if it were on a line.
+fn off_the_lines<T>(take found: T?) -> T {
+  found else panic("a cell's sample point isn't on a line")
 }

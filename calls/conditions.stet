@@ -91,7 +91,7 @@ pub fn Arrangement.verdict(self, range: Range, conditions: [Condition]) -> Verdi
 
 // ---- The terms that the claims use ----
 
-// The same for outcomes, which may be ties.
+// Whether the point has the given outcome for each rule, in exact arithmetic.
 pub spec fn Arrangement.are_outcomes_at(self, outcomes: [Outcome], point: Point) -> Bool {
   outcomes.size == @rules.size and every at, rule in @rules.values() {
     match outcomes[at] {
@@ -107,6 +107,7 @@ pub spec fn Arrangement.meets(self, conditions: [Condition], point: Point) -> Bo
   @meets_all_but(conditions, -1, point)
 }
 
+// The same, apart from the condition at one position.
 pub spec fn Arrangement.meets_all_but(
   self,
   conditions: [Condition],

@@ -65,7 +65,7 @@ fn Arrangement.places_needed(self, sample: Point, fewest: Size) -> Size {
     }
   }
 
-  sides = @sides_at(sample) else panic("a cell's sample point isn't on a line")
+  sides = off_the_lines(@sides_at(sample))
   var places = fewest
 
   // allow(may-not-terminate): a cell is open, so it has every point that's near enough its sample.

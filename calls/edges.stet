@@ -25,6 +25,7 @@ pub data Edge {
 
 pub fn Arrangement.vertex_count(self) -> Size { @mesh.vertices.size }
 
+// Returns a vertex's point, and the lines and edges that meet there.
 pub fn Arrangement.vertex(self, id: VertexId) -> Vertex {
   claim result.id == id and result.point == @mesh.point(id)
 
@@ -37,6 +38,7 @@ pub fn Arrangement.vertex(self, id: VertexId) -> Vertex {
   }
 }
 
+// Returns every vertex, in order of id.
 pub fn Arrangement.vertices(self) -> List<Vertex> {
   claim result.size == @mesh.vertices.size
   claim every number, vertex in result { vertex == @vertex(VertexId(number)) }
@@ -46,6 +48,7 @@ pub fn Arrangement.vertices(self) -> List<Vertex> {
 
 pub fn Arrangement.edge_count(self) -> Size { @mesh.edges.size }
 
+// Returns an edge's line, its ends and the cells on either side.
 pub fn Arrangement.edge(self, id: EdgeId) -> Edge {
   // This ties what a caller reads to the edges that the other claims are about.
   claim result.id == id and @mesh.edges.get(Int(id))?.line == result.line
@@ -56,6 +59,7 @@ pub fn Arrangement.edge(self, id: EdgeId) -> Edge {
   Edge { id, line, start, end, above, below }
 }
 
+// Returns every edge, in order of id.
 pub fn Arrangement.edges(self) -> List<Edge> {
   claim result.size == @mesh.edges.size
   claim every number, edge in result { edge == @edge(EdgeId(number)) }

@@ -40,7 +40,7 @@ pub fn Arrangement.level_in(
   cut_level(@mesh, try @level(k, counting), range)
 }
 
-// The same for the median.
+// Returns the median, cut to a range's limits on x as `level_in` would.
 pub fn Arrangement.median_in(self, range: Range, counting: Counting = :lines) -> List<Piece>? {
   claim (result is none) == (@sloped_count(counting) == 0)
   claim if result is some(pieces) {

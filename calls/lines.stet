@@ -64,8 +64,10 @@ pub fn Arrangement.add(edit self, label: Str, a: Int, b: Int, c: Int) -> ignorab
   line
 }
 
+// Identical lines count once.
 pub fn Arrangement.line_count(self) -> Size { @mesh.lines.size }
 
+// Returns a line with all its labels, in the order in which they were added.
 pub fn Arrangement.line(self, id: LineId) -> Line {
   claim result.id == id and result.labels == labels_on(@rules.entry_list(), Int(id))
   claim result.labels.size > 0 and @rules.get(result.labels[0])?.equation == result.equation
@@ -73,6 +75,7 @@ pub fn Arrangement.line(self, id: LineId) -> Line {
   Line { id, equation: @mesh.lines[id].equation, labels: @labels_by_line[Int(id)] }
 }
 
+// Returns every distinct line, in order of id.
 pub fn Arrangement.lines(self) -> List<Line> {
   claim result.size == @mesh.lines.size
   claim every number, line in result { line == @line(LineId(number)) }
