@@ -1,39 +1,20 @@
 // Builds large arrangements of several kinds, checks them and says how long each part took.
 
-import arrangement { Arrangement, CellId, Condition, EdgeId, Fraction, LineId, Place, Point, Range }
+import arrangement { Arrangement, CellId, Condition, EdgeId, Fraction, LineId, Point, Range }
 import big { Integer }
 import random
+import ./common { Kind, around, check, draw_lines, one_by_one, square, time_of }
 
 const line_count = 1000
 
 // Reading every pattern takes time in the cube of the lines, so that's done with fewer.
 const pattern_line_count = 150
 
-type Kind = scattered | wide | crowded | walled | tangents | pencil | parallel
+const kinds: List<Kind> = [:scattered, :wide, :crowded, :walled, :tangents, :pencil, :parallel]
 
 fn build(kind: Kind, count: Int) -> Arrangement {
-  var plane = Arrangement(), rng = random.new(1)
-  for n in 1..=count {
-    (a, b, c) = match kind {
-      :scattered => (draw(edit rng, 1_000_000), 1 + rng.below(1_000_000), draw(edit rng, 1_000_000))
-      :wide => (draw(edit rng, 1 << 61), 1 + rng.below(1 << 61), draw(edit rng, 1 << 61))
-      :crowded => (draw(edit rng, 8), 1 + rng.below(8), draw(edit rng, 8))
-      :walled => (1 + rng.below(8), draw(edit rng, 4), draw(edit rng, 8))  // Some are vertical.
-      :tangents => (2 * n, -1, n * n)  // These touch a parabola, so one cell has every line.
-      :pencil => (n, 1, 0)
-      :parallel => (1, 1, n)
-    }
-
-    plane.add("{n}", a, b, c) catch e { panic("{e}") }
-  }
-
-  plane
-}
-
-fn draw(edit rng: random.Rng, limit: Int) -> Int { rng.below(2 * limit + 1) - limit }
-
-fn check(holds: Bool, what: Str) {
-  if not holds { panic("expected that {what}") }
+  var rng = random.new(1)
+  draw_lines(edit rng, kind, count)
 }
 
 // Each line adds a cell, and each vertex adds one for each of its lines but the first.
@@ -140,20 +121,9 @@ fn check_levels(plane: Arrangement) {
   check(edges == sloped, "the levels have as many edges as aren't vertical")
 }
 
-fn square(low: Fraction, high: Fraction, is_whole: Bool = false) -> Range {
-  Range(low, high, low, high, is_whole) catch e { panic("{e}") }
-}
-
 // The places that are listed for whole numbers are just those that the whole points are in.
 fn check_whole_places(plane: Arrangement) {
-  var first_points = Map<Place, Point>()
-  for x in 0..=10 {
-    for y in 0..=10 {
-      point = Point { x: Fraction(x), y: Fraction(y) }
-      _ = first_points.get_or_insert(plane.locate(point), point)
-    }
-  }
-
+  first_points = one_by_one(plane, around(5, 5), around(5, 5))
   timed("whole x and y from 0 to 10", () => {
     found = plane.occurrences(square(Fraction(0), Fraction(10), is_whole: true))
     check(
@@ -235,13 +205,11 @@ fn check_cut_median(plane: Arrangement) {
 }
 
 fn timed<E>(name: Str, work: fn() fails E) fails E {
-  start = Clock.monotonic()
-  work()
-  Console.print("  {name}: {(Clock.monotonic() - start).ms()} ms")
+  Console.print("  {name}: {time_of(work, tries: 1).ms()} ms")
 }
 
 fn main() {
-  for kind in Kind.all {
+  for kind in kinds {
     Console.print(kind.name)
     var plane = Arrangement()
     timed("adding {line_count} lines", () => { plane = build(kind, line_count) })

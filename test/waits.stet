@@ -2,36 +2,20 @@
 
 import arrangement { Arrangement, Condition, Fraction, Occurrence, Place, Point, Range }
 import random
+import ./common { Kind, around, check, draw, draw_lines, one_by_one, square, time_of }
 
-// Returns the least time of a few tries, since the machine may be busy during one.
-fn time_of<E>(work: fn() fails E) -> Duration fails E {
-  var least = 24h
-  for _ in 0..3 {
-    start = Clock.monotonic()
-    work()
-    least = min(least, Clock.monotonic() - start)
-    if least > 5s { break }
-  }
-
-  least
-}
-
-fn check(holds: Bool, what: Str) {
-  if holds { return }
-  Console.print("expected that {what}")
-  panic("a check failed")
-}
+const kinds: List<Kind> = [
+  :far_flung,
+  :forty_bit,
+  :crowded_and_walled,
+  :tight_tangents,
+  :two_way_pencil,
+  :close_parallel,
+]
 
 fn check_time(what: Str, time: Duration, limit: Duration) {
   Console.print("{what}: {time}")
   check(time < limit, "{what} would take under {limit}, and not {time}")
-}
-
-// These all cross each other between x = -1 and x = 1, and y = -1 and y = 1.
-fn tangents(half: Int) -> Arrangement {
-  var plane = Arrangement()
-  for k in -half..half { plane.add("{k}", 2 * half * k, -half * half, k * k) }
-  plane
 }
 
 // Returns what occurs for whole x and y that are no further from 0 than `reach`.
@@ -42,7 +26,7 @@ fn ask(
   limit: Duration,
 ) -> List<Occurrence> {
   (low, high) = (Fraction(-reach), Fraction(reach))
-  range = Range(low, high, low, high, is_whole: true)
+  range = square(low, high, is_whole: true)
   var found = List<Occurrence>()
   time = time_of(() => { found = plane.occurrences(range, conditions) })
   check_time("whole x and y from {low} to {high} among {plane.line_count()} lines", time, limit)
@@ -58,68 +42,18 @@ fn samples(found: [Occurrence]) -> (List<Text>, List<Text>) {
   )
 }
 
-fn check_whole_points_among_tangents(half: Int, cell_count: Int) {
-  plane = tangents(half)
+fn check_whole_points_among_tangents(edit rng: random.Rng, count: Int, cell_count: Int) {
+  plane = draw_lines(edit rng, :tight_tangents, count)
   (cells, edges) = samples(ask(plane, 1, [], 500ms))
   check(cells == ["(1, -1)", "(-1, -1)", "(0, 1)"], "three cells occur")
   check(edges == ["(-1, 1)", "(-1, 0)", "(0, 0)", "(0, -1)", "(1, 0)"], "five edges occur")
 
-  (low_cells, low_edges) = samples(ask(plane, 1, [("0", :greater)], 500ms))
+  // The middle line is y = 0, and is greater below.
+  (low_cells, low_edges) = samples(ask(plane, 1, [("{count / 2}", :greater)], 500ms))
   check(low_cells == ["(1, -1)", "(-1, -1)"] and low_edges == ["(0, -1)"], "three are below y = 0")
 
   (more_cells, more_edges) = samples(ask(plane, 10, [], 1s))
   check(more_cells.size == cell_count and more_edges.size == 5, "more occur from -10 to 10")
-}
-
-type Kind = scattered | wide | crowded | tangents | pencil | parallel
-
-// The lines cross each other near (center, -center).
-fn draw_lines(edit rng: random.Rng, kind: Kind, count: Int, center: Int) -> Arrangement {
-  var plane = Arrangement()
-  for n in 0..count {
-    k = n - count / 2
-    (a, b, c) = match kind {
-      :scattered => (draw(edit rng, 1_000_000), 1 + rng.below(1_000_000), draw(edit rng, 9_000_000))
-      :wide => (draw(edit rng, 1 << 40), 1 + rng.below(1 << 40), draw(edit rng, 1 << 40))
-      :crowded => (1 + rng.below(8), draw(edit rng, 8), draw(edit rng, 8))
-      :tangents => (count * k, -count * count / 4, k * k)
-      :pencil => (k, 100, 0)
-      :parallel => (30, 70, k)
-    }
-
-    plane.add("{n}", a, b, c + (a - b) * center)
-  }
-
-  plane
-}
-
-fn draw(edit rng: random.Rng, limit: Int) -> Int { rng.below(2 * limit + 1) - limit }
-
-// Returns the whole numbers that are at most `reach` from the center, with the simplest first.
-fn around(center: Int, reach: Int) -> List<Int> {
-  List.filled_by(2 * reach + 1, at => center - reach + at).sorted_by(n => (n.abs(), -n))
-}
-
-// Finds each point and tests it against the conditions, which all say :at_most.
-fn one_by_one(
-  plane: Arrangement,
-  xs: [Int],
-  ys: [Int],
-  conditions: [Condition],
-) -> Map<Place, Point> {
-  equations = conditions.map(((label, _)) => plane.rules[label].equation)
-  var firsts = Map<Place, Point>()
-  for x in xs {
-    for y in ys {
-      point = Point { x: Fraction(x), y: Fraction(y) }
-      place = plane.locate(point)
-      if equations.all(line => line.side_of(point) != :greater) {
-        _ = firsts.get_or_insert(place, point)
-      }
-    }
-  }
-
-  firsts
 }
 
 // Whatever the lines, the range's shape and the conditions, few points take about as long as
@@ -160,14 +94,11 @@ fn check_few_points(edit rng: random.Rng, kind: Kind) {
 
 // However many points a range has, few places take about as long as they do with fractions.
 fn check_few_places(edit rng: random.Rng, kind: Kind) {
-  plane = draw_lines(edit rng, kind, 20, 0)
+  plane = draw_lines(edit rng, kind, 20)
   for reach in [10, 100, 1000, 1_000_000, Int.max_value()] {
     (low, high) = (Fraction(-reach), Fraction(reach))
-    plain = time_of(() => { _ = plane.occurrences(Range(low, high, low, high)) })
-    time = time_of(() => {
-      _ = plane.occurrences(Range(low, high, low, high, is_whole: true))
-    })
-
+    plain = time_of(() => { _ = plane.occurrences(square(low, high)) })
+    time = time_of(() => { _ = plane.occurrences(square(low, high, is_whole: true)) })
     check_time("{kind.name}, 20 lines, whole x and y up to {reach}", time, plain * 10 + 50ms)
   }
 }
@@ -203,7 +134,7 @@ fn in_order(edit rng: random.Rng, order: Order, half: Int) -> List<Int> {
 // Wherever the point is, and whatever the order, lines through it take about as long to add as
 // parallel ones. Both sets are added after the same few other lines.
 fn check_lines_through_a_point(edit rng: random.Rng, order: Order, other_count: Int) {
-  others = draw_lines(edit rng, :scattered, other_count, 0)
+  others = draw_lines(edit rng, :far_flung, other_count)
   numbers = in_order(edit rng, order, 10_000)
   plain = time_of(() => {
     var plane = copy others
@@ -230,7 +161,7 @@ fn check_lines_through_a_point(edit rng: random.Rng, order: Order, other_count: 
 
 fn main() {
   var rng = random.new(1)
-  for kind in Kind.all {
+  for kind in kinds {
     check_few_points(edit rng, kind)
     check_few_places(edit rng, kind)
   }
@@ -239,7 +170,7 @@ fn main() {
     for other_count in [0, 3] { check_lines_through_a_point(edit rng, order, other_count) }
   }
 
-  check_whole_points_among_tangents(500, 290)
-  check_whole_points_among_tangents(1500, 302)
+  check_whole_points_among_tangents(edit rng, 1000, 290)
+  check_whole_points_among_tangents(edit rng, 3000, 302)
   check_ratios()
 }
