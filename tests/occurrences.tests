@@ -5,7 +5,7 @@ import ./helpers {
   Figure, Row, arrange, arrange_shuffled, conditions_on, labeled, name_of, workshop,
 }
 import ./ranges { Frame }
-import ./ties_model { System, condition_system, expect_sample, has_points, system_of }
+import ./model { System, condition_system, expect_sample, has_points, system_of }
 
 fn kind_and_id(place: Place) -> (Str, Int) {
   match place {

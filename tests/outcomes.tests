@@ -1,6 +1,6 @@
 import arrangement { CellId, EdgeId, Outcome, Point, Side, UnknownLabel, VertexId }
 import ./helpers { Figure, Row, arrange, labeled, point_inside, workshop }
-import ./ties_model { condition_system, is_met_at }
+import ./model { condition_system, is_met_at }
 
 test "outcomes that contradict each other have no cell" {
   plane = arrange([(1, 0, 0), (0, 1, 0), (1, 1, 0), (-1, 0, 0)])

@@ -1,7 +1,6 @@
 import arrangement { Arrangement, Side }
-import ../geometry/fraction { simplest_between }
 import ./helpers { Figure, Row, arrange, arrange_shuffled }
-import ./model { possible_patterns, x_span, y_span }
+import ./model { expect_sample, pattern_system, possible_patterns }
 
 fn samples(rows: [Row]) -> List<Text> {
   arrange(rows).cells().map(cell => "{cell.sample}").sorted()
@@ -50,15 +49,12 @@ test "a huge change of coordinates keeps the patterns" (figure: Figure) {
   expect patterns(arrange(moved)) == patterns(arrange(figure.at_scale(:small)))
 }
 
-// `simplest_between` is proved, so this is about the bounds that it's given.
+// The model calls `simplest_between` too. That's proved, so this is about the bounds it's given.
 test "a sample has the simplest x in its cell, and then the simplest y" (figure: Figure) {
   set_time_limit(120s)
   rows = figure.at_each_scale()
   for cell in arrange(rows).cells() {
-    across = x_span(rows, cell.sides)
-    expect cell.sample.x == simplest_between(across.low, across.high)
-    upward = y_span(rows, cell.sides, cell.sample.x)
-    expect cell.sample.y == simplest_between(upward.low, upward.high)
+    expect_sample(pattern_system(rows, cell.sides), is_whole: false, sample: cell.sample)
   }
 }
 

@@ -2,7 +2,7 @@ import arrangement { Arrangement, Condition, Fraction, Range, UnknownLabel }
 import big { Integer }
 import ./helpers { Figure, Wishes, arrange, arrange_shuffled, conditions_on, labeled, workshop }
 import ./ranges { Frame }
-import ./ties_model { expect_sample, is_met_at, system_of }
+import ./model { expect_sample, is_met_at, system_of }
 
 fn answer(plane: Arrangement, range: Range, conditions: [Condition]) -> Text {
   match plane.verdict(range, conditions) {
