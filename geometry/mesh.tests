@@ -7,6 +7,10 @@ fn mesh_of(lines: [(Int, Int, Int)]) -> Mesh {
   mesh
 }
 
+fn only_lines(rows: [(Small, Small, Small)]) -> List<(Int, Int, Int)> {
+  rows.filter(((a, b, _)) => a != 0 or b != 0).map(((a, b, c)) => (Int(a), Int(b), Int(c)))
+}
+
 fn counts(lines: [(Int, Int, Int)]) -> (Int, Int, Int) {
   mesh = mesh_of(lines)
   (mesh.vertices.size, mesh.edges.size, mesh.cells.size)
@@ -22,11 +26,7 @@ test "small figures have the vertices, edges and cells that a drawing shows" {
 }
 
 test "each boundary is a closed walk that turns left" (lines: List<(Small, Small, Small)>) {
-  var mesh = Mesh.new()
-  for (a, b, c) in lines {
-    if a != 0 or b != 0 { _ = mesh.add(Equation { a, b, c }) }
-  }
-
+  mesh = mesh_of(only_lines(lines))
   expect mesh.vertices.size - mesh.edges.size + mesh.cells.size == 1
   expect mesh.cells.sum(cell => cell.boundary.size) == 2 * mesh.edges.size
   for id: CellId, cell in mesh.cells {
@@ -44,11 +44,7 @@ test "each boundary is a closed walk that turns left" (lines: List<(Small, Small
 test "an edge's next one is on its line, and starts at its end" (
   lines: List<(Small, Small, Small)>,
 ) {
-  var mesh = Mesh.new()
-  for (a, b, c) in lines {
-    if a != 0 or b != 0 { _ = mesh.add(Equation { a, b, c }) }
-  }
-
+  mesh = mesh_of(only_lines(lines))
   for edge in mesh.edges {
     next = edge.next.map(id => mesh.edges[id])
     expect (next is none) == (edge.end is none)

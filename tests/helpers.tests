@@ -69,25 +69,27 @@ pub fn Figure.at_scale(self, scale: Scale) -> List<Row> {
   }
 }
 
-// Labels each line with its row's number.
-pub fn arrange(rows: [Row]) -> Arrangement {
+pub fn labeled(lines: [(Text, Int, Int, Int)]) -> Arrangement {
   var plane = Arrangement()
-  for number, (a, b, c) in rows {
-    plane.add("{number}", a, b, c) catch e { panic("{e}") }
+  for (label, a, b, c) in lines {
+    plane.add(label, a, b, c) catch e { panic("{e}") }
   }
 
   plane
 }
 
+// Labels each line with its row's number.
+pub fn arrange(rows: [Row]) -> Arrangement { labeled(numbered(rows)) }
+
 // The same, but adds them in a random order.
 pub fn arrange_shuffled(rows: [Row], seed: u64) -> Arrangement {
-  var order = List.filled_by(rows.size, at => at), rng = random.new(seed), plane = Arrangement()
-  rng.shuffle(edit order)
-  for at in order {
-    plane.add("{at}", rows[at].0, rows[at].1, rows[at].2) catch e { panic("{e}") }
-  }
+  var lines = numbered(rows), rng = random.new(seed)
+  rng.shuffle(edit lines)
+  labeled(lines)
+}
 
-  plane
+fn numbered(rows: [Row]) -> List<(Text, Int, Int, Int)> {
+  List.filled_by(rows.size, at => ("{at}", rows[at].0, rows[at].1, rows[at].2))
 }
 
 // What a test draws, to make conditions on the rows' labels from.
@@ -96,15 +98,6 @@ pub type Wishes = List<(u8, Relation)> where it.size <= 6
 pub fn conditions_on(rows: [Row], wishes: [(u8, Relation)]) -> List<Condition> {
   if rows.is_empty() { return [] }
   wishes.map(((pick, relation)) => ("{Int(pick) % rows.size}", relation))
-}
-
-pub fn labeled(lines: [(Str, Int, Int, Int)]) -> Arrangement {
-  var plane = Arrangement()
-  for (label, a, b, c) in lines {
-    plane.add(label, a, b, c) catch e { panic("{e}") }
-  }
-
-  plane
 }
 
 pub fn workshop() -> Arrangement {
