@@ -1,6 +1,5 @@
 import arrangement { Arrangement, Counting, EdgeId, Fraction, Piece, Point, Range }
-import ./helpers { Figure, arrange, labeled }
-import ./ranges { Frame }
+import ./helpers { Figure, Frame, arrange, labeled }
 
 fn triangle() -> Arrangement {
   labeled([("up", -1, 1, 0), ("down", 1, 1, 4), ("flat", 0, 1, 1)])

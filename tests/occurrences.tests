@@ -2,9 +2,8 @@ import arrangement {
   Arrangement, Condition, Fraction, Occurrence, Outcome, Place, Range, Relation, UnknownLabel,
 }
 import ./helpers {
-  Figure, Row, arrange, arrange_shuffled, conditions_on, labeled, name_of, workshop,
+  Figure, Frame, Row, arrange, arrange_shuffled, conditions_on, labeled, name_of, workshop,
 }
-import ./ranges { Frame }
 import ./model { System, condition_system, expect_sample, has_points, system_of }
 
 fn kind_and_id(place: Place) -> (Str, Int) {

@@ -1,7 +1,8 @@
 import arrangement { Arrangement, Condition, Fraction, Range, UnknownLabel }
 import big { Integer }
-import ./helpers { Figure, Wishes, arrange, arrange_shuffled, conditions_on, labeled, workshop }
-import ./ranges { Frame }
+import ./helpers {
+  Figure, Frame, Wishes, arrange, arrange_shuffled, conditions_on, labeled, workshop,
+}
 import ./model { expect_sample, is_met_at, system_of }
 
 fn answer(plane: Arrangement, range: Range, conditions: [Condition]) -> Text {
