@@ -183,13 +183,23 @@ type Exit { halves_below: Size, vertex: VertexId? }
 
 // Returns the entry of a line that has `rank` lines below it on the far left.
 fn Mesh.first_entry(self, rank: Size) -> Entry {
-  if rank > 0 {
-    return @entry_at(Half { edge: @far_left[rank - 1].first_edge, is_forward: true })
-  }
+  if rank > 0 { return @entry_above(@far_left[rank - 1].first_edge) }
 
   lowest = @far_left.first() else return Entry { cell: bottom_cell, at: 0 }
-  ceiling = @entry_at(Half { edge: lowest.first_edge, is_forward: false })
-  Entry { ..ceiling, at: ceiling.at + 1 }
+  @entry_below(lowest.first_edge)
+}
+
+// Returns the entry of a line that comes in just above an edge's start.
+fn Mesh.entry_above(self, floor: EdgeId) -> Entry {
+  @entry_at(Half { edge: floor, is_forward: true })
+}
+
+// The same just below it. The cell there has the edge backward, so the edge's start is that half's
+// head, which is the tail of the next half in the boundary. If it's the last half, `at` is the
+// boundary's size, and `thread` rotates the boundary by a whole turn, which is the same as by 0.
+fn Mesh.entry_below(self, ceiling: EdgeId) -> Entry {
+  entry = @entry_at(Half { edge: ceiling, is_forward: false })
+  Entry { ..entry, at: entry.at + 1 }
 }
 
 // Follows a new line from left to right, and splits each cell that it passes through.
@@ -253,12 +263,11 @@ fn Mesh.make_exit(edit self, cell: CellId, line: LineId, equation: Equation) -> 
 //
 // The line runs to the right, so at least one of the corner's edges is on the vertex's left.
 fn Mesh.next_entry(self, arriving: Half, leaving: Half) -> Entry {
-  if not arriving.is_forward {
-    return @entry_at(Half { edge: @after(leaving.edge), is_forward: true })
+  if arriving.is_forward {
+    @entry_below(@after(arriving.edge))
+  } else {
+    @entry_above(@after(leaving.edge))
   }
-
-  ceiling = @entry_at(Half { edge: @after(arriving.edge), is_forward: false })
-  Entry { ..ceiling, at: ceiling.at + 1 }
 }
 
 fn Mesh.after(self, edge: EdgeId) -> EdgeId { edge.next else panic("a line goes on past a vertex") }
