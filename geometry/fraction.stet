@@ -241,6 +241,8 @@ proof fn a_step_keeps_the_simplest(
   spec outer = inner.after_term(whole)
   spec excess = low.top() - whole.value() * low.bottom()
   prove inner.top * excess < low.bottom() * inner.bottom
+
+  // So `outer` is a candidate, and what's left is to show that none is simpler.
   prove outer.top > 0 and outer.is_between(low, high)
 
   // The same step takes any other fraction between the bounds to one that's no simpler than
@@ -248,6 +250,7 @@ proof fn a_step_keeps_the_simplest(
   prove every other: Ratio {
     if other.is_between(low, high) { outer.bottom <= other.bottom and outer.top <= other.top }
   } by {
+    // The other is past `whole`, so the step can be undone.
     past_whole(low, whole.value(), other)
     spec inverted = Ratio { top: other.bottom, bottom: other.top - whole.value() * other.bottom }
     prove inverted.is_between(inner_low, inner_high)

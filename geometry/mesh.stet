@@ -148,6 +148,7 @@ pub fn Mesh.add(edit self, equation: Equation) -> LineId {
   prove every high in rank..@far_left.size {
     starts_below(equation, @lines[@far_left[high]].equation)
   } by {
+    // The line starts below its upper neighbor, which starts below the rest.
     if high > rank {
       starts_below_is_transitive(
         equation,

@@ -87,6 +87,7 @@ proof fn padding_keeps_value(number: Int, width: Int) {
   require number >= 0
   claim value_of_digits(decimal(number).pad_start(width, '0'), 10) == number
 
+  // Padding only puts zeros in front.
   zeros_in_front(width - decimal(number).char_count(), decimal(number))
 }
 

@@ -35,7 +35,6 @@ proof fn a_new_rule_adds_one_label(before: Arrangement, rules: [MapEntry<Text, R
         + if Int(entry.value.line) == number { [entry.key] } else { [] }
   }
 
-  prove rules == earlier + [entry]
   no_labels(earlier, before.labels_by_line.size)
 }
 
