@@ -35,6 +35,7 @@ proof fn a_new_rule_adds_one_label(before: Arrangement, rules: [MapEntry<Text, R
         + if Int(entry.value.line) == number { [entry.key] } else { [] }
   }
 
+  // If the rule's line is new, no earlier rule is on it.
   no_labels(earlier, before.labels_by_line.size)
 }
 
